@@ -1,0 +1,109 @@
+// A quantity that's known at some points, and follows a straight line from each to the next. Tides,
+// cargo schedules and draft tables are all curves.
+//
+// A curve is level beyond its ends. A caller that mustn't rely on that asks `covers`.
+
+part proofs/curve
+
+// These ranges let a run times a rise fit in an Int.
+pub type X = Int where 0 <= it <= 4_300_000_000
+pub type Y = Int where -1_000_000_000 <= it <= 1_000_000_000
+
+pub trait Point {
+  x(self) -> X uses nothing
+  y(self) -> Y uses nothing
+}
+
+pub type Curve<P: Point> = List<P>
+  where it.size >= 2, "needs at least two entries",
+    every i in 1..it.size { it[i - 1].x() < it[i].x() }, "must be in rising order, with no repeats"
+
+pub data Bounds { low: Y, high: Y }
+
+// An exact fraction, so that claims can speak of the moments between two whole minutes.
+pub spec data Ratio { top: Int, bottom: Int } where bottom > 0
+
+pub spec fn whole(n: Int) -> Ratio { Ratio { top: n, bottom: 1 } }
+
+pub spec fn Ratio.is_within(self, low: Int, high: Int) -> Bool {
+  low * @bottom <= @top <= high * @bottom
+}
+
+spec fn line_at(x0: Int, y0: Int, x1: Int, y1: Int, x: Ratio) -> Ratio {
+  require x0 < x1
+
+  Ratio {
+    top: y0 * (x1 - x0) * x.bottom + (y1 - y0) * (x.top - x0 * x.bottom),
+    bottom: (x1 - x0) * x.bottom,
+  }
+}
+
+// The curve's exact value. The code only works out whole numbers that enclose it.
+pub spec fn value_at<P: Point>(curve: Curve<P>, x: Ratio) -> Ratio {
+  next = curve.find_where(point => x.top < point.x() * x.bottom)
+    else return whole(curve[curve.size - 1].y())
+  if next == 0 { return whole(curve[0].y()) }
+  line_at(curve[next - 1].x(), curve[next - 1].y(), curve[next].x(), curve[next].y(), x)
+}
+
+pub fn covers<P: Point>(curve: Curve<P>, from: Int, to: Int) -> Bool {
+  curve[0].x() <= from and to <= curve[curve.size - 1].x()
+}
+
+fn count_up_to<P: Point>(curve: Curve<P>, x: Int) -> Size {
+  claim result <= curve.size
+  claim every i in 0..curve.size { (i < result) == (curve[i].x() <= x) }
+
+  proof points_are_sorted(curve)
+
+  curve.partition_point(point => point.x() <= x)
+}
+
+fn bounds_on_line(x0: X, y0: Y, x1: X, y1: Y, x: Int) -> Bounds {
+  require x0 <= x < x1
+  claim line_at(x0, y0, x1, y1, whole(x)).is_within(result.low, result.high)
+
+  climb = (y1 - y0) * (x - x0)
+  Bounds { low: y0 + climb.floor_div(x1 - x0), high: y0 + climb.ceil_div(x1 - x0) }
+}
+
+// Returns the value at x, rounded down and rounded up.
+pub fn bounds_at<P: Point>(curve: Curve<P>, x: Int) -> Bounds {
+  claim value_at(curve, whole(x)).is_within(result.low, result.high)
+
+  next = count_up_to(curve, x)
+  if next == 0 { return Bounds { low: curve[0].y(), high: curve[0].y() } }
+  left = curve[next - 1]
+  right = curve.get(next) else return Bounds { low: left.y(), high: left.y() }
+  bounds_on_line(left.x(), left.y(), right.x(), right.y(), x)
+}
+
+// Returns the lowest value between two places, rounded down, and the highest, rounded up.
+pub fn bounds_over<P: Point>(curve: Curve<P>, from: Int, to: Int) -> Bounds {
+  require from <= to
+  claim every x: Ratio {
+    if x.is_within(from, to) { value_at(curve, x).is_within(result.low, result.high) }
+  }
+
+  start = bounds_at(curve, from)
+  end = bounds_at(curve, to)
+  var low = min(start.low, end.low), high = max(start.high, end.high)
+  first = count_up_to(curve, from)
+  for i in first..count_up_to(curve, to) {
+    invariant low <= min(start.low, end.low) and high >= max(start.high, end.high)
+    invariant every j in first..i { low <= curve[j].y() <= high }
+
+    low = min(low, curve[i].y())
+    high = max(high, curve[i].y())
+  }
+
+  proof widen(value_at(curve, whole(from)), start.low, start.high, low, high)
+  proof widen(value_at(curve, whole(to)), end.low, end.high, low, high)
+  prove every x: Ratio {
+    if x.is_within(from, to) { value_at(curve, x).is_within(low, high) }
+  } by {
+    extremes_are_at_ends_or_points(curve, from, to, low, high, x)
+  }
+
+  Bounds { low, high }
+}
