@@ -1,0 +1,67 @@
+// What a port planner supplies: the quay, the tide and the ships.
+
+import json { Json }
+import ./curve { Curve, Point, X, Y }
+import ./units { Distance, Height, Minutes, Time, Weight }
+
+pub data Scenario is Json {
+  quay: Quay,
+  tide: Curve<Prediction>,
+  margin: Distance,            // The least water that a ship may have under its keel.
+  vessels: Map<Text, Vessel>,  // By name.
+}
+
+// A stretch of the quay, with the least depth along it, below the datum that tides are measured
+// from.
+pub data Section { from: Distance, to: Distance, depth: Height }
+  where from < to, "must end after it starts"
+
+pub type Quay = List<Section>
+  where it.size >= 1, "needs at least one section",
+    every i in 1..it.size { it[i - 1].to == it[i].from },
+    "must have each section start where the one before it ends"
+
+pub data Prediction { time: Time, height: Height }
+
+// A ship lies with its bow toward the quay's higher marks.
+pub data Vessel {
+  length: Length,
+  stern_clearance: Distance,
+  bow_clearance: Distance,
+  earliest_arrival: Time,
+  cargo: Schedule,
+  drafts: Curve<DraftRow>,
+}
+
+pub type Length = Distance where it > 0
+
+// The cargo that's aboard some minutes after the ship arrives. After the last entry the work is
+// done, and the weight stays as it is.
+pub data Load { minute: Minutes, tonnes: Weight }
+pub type Schedule = Curve<Load> where it[0].minute == 0, "must start at minute 0"
+
+pub data DraftRow { tonnes: Weight, draft: Distance }
+
+// As curves, these are in minutes, millimetres and kilograms.
+pub Prediction is Point {
+  fn x(self) -> X { @time.minute }
+  fn y(self) -> Y { @height.units }
+}
+
+pub Load is Point {
+  fn x(self) -> X { @minute }
+  fn y(self) -> Y { @tonnes.units }
+}
+
+pub DraftRow is Point {
+  fn x(self) -> X { @tonnes.units }
+  fn y(self) -> Y { @draft.units }
+}
+
+pub fn Scenario.quay_start(self) -> Distance { @quay[0].from }
+pub fn Scenario.quay_end(self) -> Distance { @quay[@quay.size - 1].to }
+pub fn Scenario.tide_start(self) -> Time { @tide[0].time }
+pub fn Scenario.tide_end(self) -> Time { @tide[@tide.size - 1].time }
+
+// How long the cargo work takes, which is the shortest that the ship can stay.
+pub fn Vessel.work_minutes(self) -> Minutes { @cargo[@cargo.size - 1].minute }
