@@ -29,6 +29,12 @@ pub spec fn Ratio.is_within(self, low: Int, high: Int) -> Bool {
   low * @bottom <= @top <= high * @bottom
 }
 
+pub spec fn Ratio.plus(self, n: Int) -> Ratio { Ratio { top: @top + n * @bottom, bottom: @bottom } }
+
+pub spec fn Ratio.is_at_most(self, other: Ratio) -> Bool {
+  @top * other.bottom <= other.top * @bottom
+}
+
 spec fn line_at(x0: Int, y0: Int, x1: Int, y1: Int, x: Ratio) -> Ratio {
   require x0 < x1
 
@@ -81,6 +87,7 @@ pub fn bounds_at<P: Point>(curve: Curve<P>, x: Int) -> Bounds {
 // Returns the lowest value between two places, rounded down, and the highest, rounded up.
 pub fn bounds_over<P: Point>(curve: Curve<P>, from: Int, to: Int) -> Bounds {
   require from <= to
+  claim result.low <= result.high
   claim every x: Ratio {
     if x.is_within(from, to) { value_at(curve, x).is_within(result.low, result.high) }
   }
