@@ -1,6 +1,7 @@
 // Short ways for tests to build scenarios. Times are minutes since 1970.
 
 import ./curve { Curve }
+import ./plan { Booking }
 import ./scenario { DraftRow, Load, Prediction, Quay, Scenario, Schedule, Section, Vessel }
 import ./units { Distance, Height, Minutes, Time, Weight }
 
@@ -43,4 +44,8 @@ pub fn calm_port(vessels: [(Text, Vessel)]) -> Scenario {
     margin: 0.5,
     vessels: Map.of_pairs(vessels),
   }
+}
+
+pub fn booking_of(position: Distance, arrival: Minutes, departure: Minutes) -> Booking {
+  Booking { position, arrival: at(arrival), departure: at(departure) }
 }

@@ -1,0 +1,166 @@
+// Checks a plan against a scenario, and says all that's wrong with it.
+
+import ./curve { covers }
+import ./plan { Booking, Plan }
+import ./safety { is_safe, is_safe_alone, stays_afloat }
+import ./scenario { Scenario, Vessel }
+import ./space { Footprint, least_depth }
+import ./units { Height, Metres, Time }
+import ./water { depth_needed, first_shortfall, knows_draft }
+
+pub data Finding { vessel: Text, problem: Problem }
+
+pub type Problem =
+  | unknown_vessel
+  | left_out
+  | booked_and_refused
+  | too_early(earliest: Time)
+  | too_short(missing_minutes: Int)
+  | off_quay
+  | beyond_tide_data
+  | draft_unknown
+  | too_shallow(Shortfall)
+  | overlaps(other: Text)
+
+// The first minute in which a ship lacks water. Both depths are below the datum.
+pub data Shortfall { time: Time, needed: Metres, depth: Height }
+
+pub Finding is Shown {
+  fn text(self) -> Text {
+    what = match @problem {
+      :unknown_vessel => "isn't in the scenario"
+      :left_out => "is neither booked nor refused"
+      :booked_and_refused => "is both booked and refused"
+      :too_early(earliest) => "can't arrive before {earliest}"
+      :too_short(minutes) =>
+        "leaves {minutes.with_noun("minute", "minutes")} before its cargo work is done"
+      :off_quay => "reaches past an end of the quay, clearances included"
+      :beyond_tide_data => "stays at a time that the tide data doesn't cover"
+      :draft_unknown => "carries a weight that its draft table doesn't reach"
+      :too_shallow(lack) => "first lacks water at {lack.time}: it needs a depth of {lack.needed} m, and has {lack.depth} m"
+      :overlaps(other) => "overlaps {other}, clearances included"
+    }
+
+    "{@vessel} {what}"
+  }
+}
+
+// Returns nothing only if the plan is safe, and books or refuses every vessel.
+pub fn check_plan(scenario: Scenario, plan: Plan) -> List<Finding> {
+  claim if result.is_empty() { is_safe(scenario, plan.bookings) }
+  claim if result.is_empty() {
+    every name, _ in scenario.vessels { plan.bookings.has(name) != plan.refused.has(name) }
+  }
+
+  check_bookings(scenario, plan.bookings) + check_names(scenario, plan)
+}
+
+// Checks just these bookings, which may be a part of a plan.
+pub fn check_bookings(scenario: Scenario, bookings: Map<Text, Booking>) -> List<Finding> {
+  claim if result.is_empty() { is_safe(scenario, bookings) }
+
+  var findings = List<Finding>(), earlier = List<(Text, Footprint)>()
+  for name, booking in bookings {
+    invariant if findings.is_empty() {
+      every done, its_booking in bookings {
+        _rest.has(done)
+          or (scenario.vessels.get(done) is some(its_vessel)
+            and is_safe_alone(scenario, its_vessel, its_booking)
+            and earlier.has((done, Footprint(its_vessel, its_booking))))
+      }
+    }
+
+    invariant if findings.is_empty() { are_clear(earlier) }
+
+    vessel = scenario.vessels.get(name) else {
+      findings.push(Finding { vessel: name, problem: :unknown_vessel })
+      continue
+    }
+
+    footprint = Footprint(vessel, booking)
+    problems = problems_alone(scenario, vessel, booking) + overlaps_with(earlier, footprint)
+    findings += problems.map(problem => Finding { vessel: name, problem })
+    earlier.push((name, footprint))
+  }
+
+  findings
+}
+
+spec fn are_clear(ships: [(Text, Footprint)]) -> Bool {
+  every j in 0..ships.size {
+    every i in 0..j { not ships[j].1.overlaps(ships[i].1) }
+  }
+}
+
+fn overlaps_with(others: [(Text, Footprint)], footprint: Footprint) -> List<Problem> {
+  claim result.is_empty() == every other in others { not footprint.overlaps(other.1) }
+
+  others.filter(other => footprint.overlaps(other.1)).map(other => Problem.overlaps(other.0))
+}
+
+fn check_names(scenario: Scenario, plan: Plan) -> List<Finding> {
+  var findings = List<Finding>()
+  for name, _ in scenario.vessels {
+    if plan.bookings.has(name) == plan.refused.has(name) {
+      problem: Problem = if plan.bookings.has(name) { :booked_and_refused } else { :left_out }
+      findings.push(Finding { vessel: name, problem })
+    }
+  }
+
+  for name, _ in plan.refused {
+    if not scenario.vessels.has(name) {
+      findings.push(Finding { vessel: name, problem: :unknown_vessel })
+    }
+  }
+
+  findings
+}
+
+// Returns what would be wrong with a booking even if no other ship were there.
+pub fn problems_alone(scenario: Scenario, vessel: Vessel, booking: Booking) -> List<Problem> {
+  claim if result.is_empty() { is_safe_alone(scenario, vessel, booking) }
+
+  var problems = List<Problem>()
+  footprint = Footprint(vessel, booking)
+  if footprint.arrival < vessel.earliest_arrival.minute {
+    problems.push(:too_early(vessel.earliest_arrival))
+  }
+
+  missing_minutes = footprint.arrival + vessel.work_minutes() - footprint.departure
+  if missing_minutes > 0 { problems.push(:too_short(missing_minutes)) }
+  if footprint.from < scenario.quay_start() or footprint.to > scenario.quay_end() {
+    problems.push(:off_quay)
+  }
+
+  if not covers(scenario.tide, footprint.arrival, footprint.departure) {
+    problems.push(:beyond_tide_data)
+  }
+
+  if not knows_draft(vessel) {
+    problems.push(:draft_unknown)
+  } else if shortfall(scenario, vessel, booking) is some(lack) {
+    problems.push(:too_shallow(lack))
+  }
+
+  problems
+}
+
+// Looks at as much of the stay as the tide data covers.
+fn shortfall(scenario: Scenario, vessel: Vessel, booking: Booking) -> Shortfall? {
+  claim if result is none
+      and covers(scenario.tide, booking.arrival.minute, booking.departure.minute) {
+    stays_afloat(scenario, vessel, booking)
+  }
+
+  arrival = booking.arrival.minute
+  from = max(arrival, scenario.tide_start().minute)
+  to = min(booking.departure.minute, scenario.tide_end().minute)
+  if from >= to { return none }
+  depth = try least_depth(scenario.quay, booking.position, booking.position + vessel.length)
+  minute = try first_shortfall(scenario, vessel, arrival, depth, from, to)
+  Shortfall {
+    time: Time { minute },
+    needed: depth_needed(scenario, vessel, arrival, minute, minute + 1),
+    depth,
+  }
+}
