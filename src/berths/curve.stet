@@ -114,3 +114,20 @@ pub fn bounds_over<P: Point>(curve: Curve<P>, from: Int, to: Int) -> Bounds {
 
   Bounds { low, high }
 }
+
+// Returns the first whole x, up to `to`, at which a curve that's below the level at `from` reaches
+// it.
+pub fn first_reaching<P: Point>(curve: Curve<P>, level: Int, from: Int, to: Int) -> Int? {
+  require curve[0].x() <= from, bounds_at(curve, from).low < level
+
+  for i in count_up_to(curve, from)..curve.size {
+    left = curve[i - 1]
+    right = curve[i]
+    if left.x() >= to { break }
+    if right.y() < level { continue }
+    x = left.x() + ((level - left.y()) * (right.x() - left.x())).ceil_div(right.y() - left.y())
+    return if x <= to { x } else { none }
+  }
+
+  none
+}

@@ -50,3 +50,15 @@ test "the longest and steepest line doesn't overflow" {
   line = curve_of([(0, 1_000_000_000), (4_300_000_000, -1_000_000_000)]) else panic("it's in order")
   expect bounds_at(line, 4_299_999_999) == Bounds { low: -1_000_000_000, high: -999_999_999 }
 }
+
+test "first_reaching finds what a walk would" {
+  from = each(10..24)
+  to = each(from..26)
+  level = each(bounds_at(valley(), from).low + 1..17)
+  var walked: Int? = none
+  for x in reverse from..to + 1 {
+    if bounds_at(valley(), x).low >= level { walked = x }
+  }
+
+  expect first_reaching(valley(), level, from, to) == walked
+}

@@ -1,6 +1,6 @@
 // Whether a ship stays afloat, as the tide moves and its cargo changes.
 
-import ./curve { Ratio, bounds_over, covers, value_at }
+import ./curve { Ratio, bounds_at, bounds_over, covers, first_reaching, value_at }
 import ./scenario { Scenario, Vessel }
 import ./units { Height, Metres, Minutes }
 
@@ -87,4 +87,34 @@ pub fn first_shortfall(
 // Whether the draft table reaches every weight in the cargo schedule.
 pub fn knows_draft(vessel: Vessel) -> Bool {
   vessel.cargo.all(load => covers(vessel.drafts, load.tonnes.units, load.tonnes.units))
+}
+
+// Returns the first arrival between two times that keeps the ship afloat until its work is done.
+pub fn first_afloat_arrival(
+  scenario: Scenario,
+  vessel: Vessel,
+  depth: Height,
+  earliest: Minutes,
+  latest: Minutes,
+) -> Minutes? {
+  require covers(scenario.tide, earliest, latest + vessel.work_minutes())
+
+  var arrival = earliest
+  loop {
+    minute = first_shortfall(
+      scenario,
+      vessel,
+      arrival,
+      depth,
+      arrival,
+      arrival + vessel.work_minutes(),
+    ) else return arrival
+
+    // That minute of the work stays short of water until it's put off to a tide that's high enough.
+    elapsed = minute - arrival
+    level = (deepest_draft(vessel, elapsed, elapsed + 1) + scenario.margin - depth).units
+    too_low = if bounds_at(scenario.tide, minute + 1).low < level { minute + 1 } else { minute }
+    high_enough = try first_reaching(scenario.tide, level, too_low, too_low + latest - arrival)
+    arrival += high_enough - too_low
+  }
 }

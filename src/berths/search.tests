@@ -1,0 +1,42 @@
+import ./samples { booking_of, calm_port, coaster, drafts_of, quay_of, tide_of }
+
+fn among(port: Scenario, others: [Booking]) -> Booking? {
+  find_berth(port, coaster(), others.map(other => Footprint(coaster(), other)), 0)
+}
+
+test "a ship lies beside another if it can, and otherwise waits" {
+  expect among(calm_port([]), []) == booking_of(5, 0, 100)
+  expect among(calm_port([]), [booking_of(5, 0, 100)]) == booking_of(105, 0, 100)
+  expect among(calm_port([]), [booking_of(5.001, 0, 100)]) == booking_of(5, 101, 201)
+}
+
+test "a ship goes ahead of a later booking only if it will be gone in time" {
+  expect among(calm_port([]), [booking_of(50, 101, 300)]) == booking_of(5, 0, 100)
+  expect among(calm_port([]), [booking_of(50, 100, 300)]) == booking_of(5, 301, 401)
+}
+
+test "a ship waits out a low tide that would fall midway through its loading" {
+  port = Scenario { ..calm_port([]), tide: tide_of([(0, 0), (49, 0), (50, -9), (51, 0), (999, 0)]) }
+  expect among(port, []) == booking_of(5, 51, 151)
+}
+
+test "deep water is left free if shallower water will do" {
+  port = Scenario { ..calm_port([]), quay: quay_of([(0, 100, 12), (100, 200, 7), (200, 300, 6)]) }
+  expect among(port, []) == booking_of(100, 0, 100)
+}
+
+fn refusal(port: Scenario, vessel: Vessel) -> Refusal {
+  taken = [Footprint(coaster(), booking_of(50, 0, 900))]
+  expect find_berth(port, vessel, taken, 0) is none
+  explain_refusal(port, vessel, 0)
+}
+
+test "each refusal has its reason" {
+  port = calm_port([])
+  expect refusal(port, Vessel { ..coaster(), length: 185.001 }) == :too_long
+  expect refusal(port, Vessel { ..coaster(), drafts: drafts_of([(0, 4), (9, 5)]) })
+    == :draft_unknown
+  expect refusal(port, coaster(earliest: 901)) == :beyond_tide_data
+  expect refusal(Scenario { ..port, margin: 4.001 }, coaster()) == :too_deep
+  expect refusal(port, coaster(earliest: 900)) == :no_room
+}
