@@ -1,3 +1,5 @@
+import random
+import ./model
 import ./samples { at, booking_of, calm_port, coaster, drafts_of, quay_of, tide_of }
 
 fn problems(port: Scenario, booking: Booking, vessel: Vessel = coaster()) -> List<Problem> {
@@ -61,4 +63,22 @@ test "a plan has to name each vessel once, and no others" {
       "B is neither booked nor refused",
       "Y isn't in the scenario",
     ]
+}
+
+test "the checker accepts just the bookings that the model does" (seed: u64) {
+  var rng = random.new(seed), accepted = Map<Text, Booking>()
+  port = model.random_port(edit rng)
+  for name, vessel in port.vessels {
+    for _ in 0..30 {
+      booking = model.random_booking(edit rng)
+      var tried = copy accepted
+      tried[name] = booking
+      is_allowed = model.allows(port, vessel, booking, accepted)
+      expect check_bookings(port, tried).is_empty() == is_allowed
+      if is_allowed {
+        accepted = tried
+        break
+      }
+    }
+  }
 }

@@ -1,3 +1,5 @@
+import random
+import ./model
 import ./samples { booking_of, calm_port, coaster, drafts_of, quay_of, tide_of }
 
 fn among(port: Scenario, others: [Booking]) -> Booking? {
@@ -39,4 +41,19 @@ test "each refusal has its reason" {
   expect refusal(port, coaster(earliest: 901)) == :beyond_tide_data
   expect refusal(Scenario { ..port, margin: 4.001 }, coaster()) == :too_deep
   expect refusal(port, coaster(earliest: 900)) == :no_room
+}
+
+test "the search finds a safe berth as early as the model does, or neither finds one" (seed: u64) {
+  var rng = random.new(seed), others = Map<Text, Booking>()
+  port = model.random_port(edit rng)
+  for name, vessel in port.vessels {
+    now = rng.below(25)
+    taken = others.map((other, booking) => Footprint(port.vessels[other], booking))
+    found = find_berth(port, vessel, taken, now)
+    expect found?.arrival == model.earliest_berth(port, vessel, others, now)?.arrival
+    if found is some(booking) {
+      expect model.allows(port, vessel, booking, others)
+      others[name] = booking
+    }
+  }
 }

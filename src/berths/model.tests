@@ -1,0 +1,158 @@
+// A slow and plain model of the rules, which calls none of the library's logic, and small random
+// ports to try it on. Lengths are whole metres there, so trying each whole metre misses no berth.
+
+import random { Rng }
+import ./plan { Booking }
+import ./samples { at, booking_of }
+import ./scenario { DraftRow, Load, Prediction, Scenario, Section, Vessel }
+import ./units { Metres, Tonnes }
+
+const last_mark = 20
+const last_minute = 90
+
+pub fn random_port(edit rng: Rng) -> Scenario {
+  var quay = List<Section>(), mark = rng.below(3)
+  for _ in 0..=rng.below(4) {
+    end = mark + 2 + rng.below(3)
+    quay.push(Section { from: Metres(mark), to: Metres(end), depth: Metres(2 + rng.below(4)) })
+    mark = end
+  }
+
+  var tide = List<Prediction>(), minute = rng.below(5)
+  for _ in 0..2 + rng.below(8) {
+    tide.push(Prediction { time: at(minute), height: Metres.units(rng.below(4000) - 1000) })
+    minute += 1 + rng.below(10)
+  }
+
+  vessels = Map.of_pairs(List.filled_by(rng.below(8), i => ("ship {i}", random_vessel(edit rng))))
+  Scenario { quay, tide, margin: Metres.units(rng.below(500)), vessels }
+}
+
+fn random_vessel(edit rng: Rng) -> Vessel {
+  var cargo = List<Load>(), minute = 0
+  for _ in 0..2 + rng.below(3) {
+    cargo.push(Load { minute, tonnes: Tonnes.units(rng.below(102)) })
+    minute += 1 + rng.below(5)
+  }
+
+  Vessel {
+    length: Metres(1 + rng.below(5)),
+    stern_clearance: Metres(rng.below(2)),
+    bow_clearance: Metres(rng.below(3)),
+    earliest_arrival: at(rng.below(20)),
+    cargo,
+    drafts: [0, 1 + rng.below(99), 100].map(kilograms => DraftRow {
+      tonnes: Tonnes.units(kilograms),
+      draft: Metres.units(1000 + 20 * kilograms + rng.below(2500)),
+    }),
+  }
+}
+
+pub fn random_booking(edit rng: Rng) -> Booking {
+  arrival = rng.below(30)
+  booking_of(Metres(rng.below(10)), arrival, arrival + 1 + rng.below(15))
+}
+
+// The value at x, rounded down and up, or none beyond the points.
+fn interpolate(points: [(Int, Int)], x: Int) -> (Int, Int)? {
+  for i in 1..points.size {
+    (x0, y0) = points[i - 1]
+    (x1, y1) = points[i]
+    if x0 <= x <= x1 {
+      weighted = y0 * (x1 - x) + y1 * (x - x0)
+      return (weighted.floor_div(x1 - x0), weighted.ceil_div(x1 - x0))
+    }
+  }
+
+  none
+}
+
+fn work_of(vessel: Vessel) -> Int {
+  vessel.cargo.map(load => load.minute).max() else panic("empty")
+}
+
+// In each minute, the deepest draft is set against the lowest tide. It's none if data is missing.
+fn millimetres_needed(port: Scenario, vessel: Vessel, arrival: Int, departure: Int) -> Int? {
+  tide = port.tide.map(row => (Int(row.time.minute), row.height.units))
+  cargo = vessel.cargo.map(row => (Int(row.minute), row.tonnes.units))
+  drafts = vessel.drafts.map(row => (row.tonnes.units, row.draft.units))
+  var needed = List<Int>()
+  for minute in arrival..departure {
+    water = min((try interpolate(tide, minute)).0, (try interpolate(tide, minute + 1)).0)
+    before = try interpolate(cargo, min(minute - arrival, work_of(vessel)))
+    after = try interpolate(cargo, min(minute + 1 - arrival, work_of(vessel)))
+    for weight in min(before.0, after.0)..=max(before.1, after.1) {
+      needed.push((try interpolate(drafts, weight)).1 + port.margin.units - water)
+    }
+  }
+
+  needed.max()
+}
+
+// The start of each metre that the ship and its clearances take.
+fn metres_taken(vessel: Vessel, position: Metres) -> List<Metres> {
+  length = vessel.stern_clearance + vessel.length + vessel.bow_clearance
+  List.filled_by(length.to_int(:down), i => position - vessel.stern_clearance + Metres(i))
+}
+
+fn fits(
+  port: Scenario,
+  vessel: Vessel,
+  booking: Booking,
+  needed: Int,
+  others: Map<Text, Booking>,
+) -> Bool {
+  for mark in metres_taken(vessel, booking.position) {
+    section = port.quay.first_where(section => section.from <= mark < section.to) else return false
+    is_under_hull = booking.position <= mark < booking.position + vessel.length
+    if is_under_hull and section.depth.units < needed { return false }
+    for name, other in others {
+      is_there = max(booking.arrival.minute, other.arrival.minute)
+        <= min(booking.departure.minute, other.departure.minute)
+      if is_there and metres_taken(port.vessels[name], other.position).has(mark) { return false }
+    }
+  }
+
+  true
+}
+
+pub fn allows(
+  port: Scenario,
+  vessel: Vessel,
+  booking: Booking,
+  others: Map<Text, Booking>,
+) -> Bool {
+  (arrival, departure) = (booking.arrival.minute, booking.departure.minute)
+  arrival >= vessel.earliest_arrival.minute
+    and departure - arrival >= work_of(vessel)
+    and millimetres_needed(port, vessel, arrival, departure) is some(needed)
+    and fits(port, vessel, booking, needed, others)
+}
+
+pub fn allows_all(port: Scenario, bookings: Map<Text, Booking>) -> Bool {
+  var earlier = Map<Text, Booking>()
+  for name, booking in bookings {
+    if not allows(port, port.vessels[name], booking, earlier) { return false }
+    earlier[name] = booking
+  }
+
+  true
+}
+
+// Tries every minute and every metre.
+pub fn earliest_berth(
+  port: Scenario,
+  vessel: Vessel,
+  others: Map<Text, Booking>,
+  now: Int,
+) -> Booking? {
+  for arrival in max(now, vessel.earliest_arrival.minute)..=last_minute {
+    needed = millimetres_needed(port, vessel, arrival, arrival + work_of(vessel)) else continue
+    for mark in 0..=last_mark {
+      booking = booking_of(Metres(mark), arrival, arrival + work_of(vessel))
+      if fits(port, vessel, booking, needed, others) { return booking }
+    }
+  }
+
+  none
+}
