@@ -6,12 +6,14 @@ import json { Json }
 import printf
 import ./berths/checker { check_plan }
 import ./berths/plan { Plan }
+import ./berths/planner { make_plan }
 import ./berths/scenario { Scenario }
 
 // Gives ships a place and a time along a tidal quay.
 data Options { command: Command }
 
 type Command =
+  | plan(scenario: cli.File)                   // print a plan
   | check(scenario: cli.File, plan: cli.File)  // list what's wrong with a plan
 
 Options is cli.Cli { command as "COMMAND" }
@@ -32,6 +34,12 @@ fn print(text: Str) {
   io.write_stdout("{text}\n") catch e { fail Failure.lost_output("output was lost: {e}") }
 }
 
+fn print_plan(plan: Plan) -> u8 {
+  print(json.pretty(json.encode(plan)))
+  for name, refusal in plan.refused { complain("{name} is refused: {refusal.reason}") }
+  if plan.refused.is_empty() { 0 } else { needs_attention }
+}
+
 fn check(scenario: Scenario, plan: Plan) -> u8 {
   findings = check_plan(scenario, plan)
   if findings.is_empty() {
@@ -45,6 +53,7 @@ fn check(scenario: Scenario, plan: Plan) -> u8 {
 
 fn run(options: Options) -> u8 {
   match options.command {
+    :plan(scenario) => print_plan(make_plan(read<Scenario>(scenario)))
     :check(scenario, plan) => check(read<Scenario>(scenario), read<Plan>(plan))
   }
 }

@@ -38,3 +38,26 @@ test "a file that can't be used is named, with the place of the mistake" with sc
       == rejected("backward: bookings.Aurora: must depart after it arrives")
   })
 }
+
+const goliath_refused = "berth: Goliath is refused: no place and tide in the data keeps it afloat, even on an empty quay\n"
+
+test "plan prints a plan that check accepts, and says why a ship is refused" with scenarios {
+  with_tool(() => {
+    planned = run_command("plan port")
+    expect planned.exit_code == 1 and planned.stderr == goliath_refused
+    expect json.decode<Plan>(planned.stdout).bookings.keys()
+      == ["Bittern", "Aurora", "Corvus", "Dunlin"]
+
+    write_file("plan", planned.stdout)
+    expect run_command("check port plan")
+      == CommandResult { stdout: "The plan is safe: 4 booked, 1 refused.\n" }
+  })
+}
+
+test "plan exits with 0 if every ship has a berth" with scenarios {
+  with_tool(() => {
+    write_file("lighter", port_file.replace("90000", "9000"))
+    planned = run_command("plan lighter")
+    expect planned.exit_code == 0 and planned.stderr == ""
+  })
+}

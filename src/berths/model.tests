@@ -2,7 +2,7 @@
 // ports to try it on. Lengths are whole metres there, so trying each whole metre misses no berth.
 
 import random { Rng }
-import ./plan { Booking }
+import ./plan { Booking, Refusal }
 import ./samples { at, booking_of }
 import ./scenario { DraftRow, Load, Prediction, Scenario, Section, Vessel }
 import ./units { Metres, Tonnes }
@@ -155,4 +155,18 @@ pub fn earliest_berth(
   }
 
   none
+}
+
+// Returns the first reason that applies, or none if there's a berth for the ship.
+pub fn refusal(port: Scenario, vessel: Vessel, others: Map<Text, Booking>, now: Int) -> Refusal? {
+  if metres_taken(vessel, 0).size
+      > port.quay.sum(section => section.to - section.from).to_int(:down) {
+    return :too_long
+  }
+
+  if vessel.cargo.any(load => load.tonnes > 0.1) { return :draft_unknown }
+  first = max(max(now, vessel.earliest_arrival.minute), port.tide[0].time.minute)
+  if port.tide.all(row => row.time.minute < first + work_of(vessel)) { return :beyond_tide_data }
+  if earliest_berth(port, vessel, Map(), now) is none { return :too_deep }
+  if earliest_berth(port, vessel, others, now) is none { :no_room } else { none }
 }
