@@ -1,4 +1,5 @@
-// Plans all of a scenario's ships: first come, first served, each as early as it can be.
+// Plans all of a scenario's ships: first come, first served, each as early as it can be. A ship
+// only jumps the queue if it would otherwise be refused.
 
 import ./checker { check_plan }
 import ./plan { Booking, Plan, Refusal }
@@ -35,13 +36,44 @@ data Placed { booking: Booking, footprint: Footprint }
 // Places the ships in the order that they can arrive, and returns those that it couldn't.
 fn Board.place_all(edit self, scenario: Scenario, names: [Text]) -> Map<Text, Refusal> {
   var refused = Map<Text, Refusal>()
-  for name in names.sorted_by(name => scenario.vessels[name].earliest_arrival.minute) {
+  for name in by_earliest_arrival(scenario, names) {
     if not @place(scenario, name) {
       refused[name] = explain_refusal(scenario, scenario.vessels[name], @now)
     }
   }
 
-  refused
+  // Moving ships for one may open a berth for another, so this goes on until a round changes
+  // nothing.
+  loop {
+    before = refused.size
+    refused.retain((name, refusal) => refusal != :no_room or not @make_room_for(scenario, name))
+    if refused.size == before { return refused }
+    refused.retain((name, refusal) => refusal != :no_room or not @place(scenario, name))
+  }
+}
+
+// Gives a ship the berth that it would have if it went first, provided that all the ships in its
+// way can go elsewhere. So nobody loses a berth by it, though some may wait longer.
+fn Board.make_room_for(edit self, scenario: Scenario, name: Text) -> Bool {
+  var trial = Board { now: @now }
+  if not trial.place(scenario, name) { return false }
+  wanted = trial.placed[name].footprint
+
+  var displaced = List<Text>()
+  for other, ship in @placed {
+    if ship.footprint.overlaps(wanted) { displaced.push(other) } else { trial.placed[other] = ship }
+  }
+
+  for other in by_earliest_arrival(scenario, displaced) {
+    if not trial.place(scenario, other) { return false }
+  }
+
+  self = trial
+  true
+}
+
+fn by_earliest_arrival(scenario: Scenario, names: [Text]) -> List<Text> {
+  names.sorted_by(name => scenario.vessels[name].earliest_arrival.minute)
 }
 
 fn Board.place(edit self, scenario: Scenario, name: Text) -> Bool {
