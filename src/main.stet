@@ -5,18 +5,22 @@ import io
 import json { Json }
 import printf
 import ./berths/checker { check_plan }
+import ./berths/delays { Delay, with_delays }
 import ./berths/plan { Plan }
 import ./berths/planner { make_plan }
 import ./berths/scenario { Scenario }
 
 // Gives ships a place and a time along a tidal quay.
-data Options { command: Command }
+data Options {
+  delays: cli.File?,  // apply these delays to the scenario first
+  command: Command,
+}
 
 type Command =
   | plan(scenario: cli.File)                   // print a plan
   | check(scenario: cli.File, plan: cli.File)  // list what's wrong with a plan
 
-Options is cli.Cli { command as "COMMAND" }
+Options is cli.Cli { delays as "--delays FILE", command as "COMMAND" }
 
 type Failure = bad_input(Text) | lost_output(Text)
 
@@ -28,6 +32,13 @@ fn read<T: Json + Owned>(file: cli.File) -> T {
     place = if e.path.is_empty() { "" } else { "{e.path}: " }
     fail Failure.bad_input("{file}: {place}{e.reason}")
   }
+}
+
+fn read_scenario(file: cli.File, delays: cli.File?) -> Scenario {
+  scenario = read<Scenario>(file)
+  delays_file = delays else return scenario
+  listed = read<List<Delay>>(delays_file)
+  with_delays(scenario, listed) catch e { fail Failure.bad_input("{delays_file}: {e}") }
 }
 
 fn print(text: Str) {
@@ -53,8 +64,8 @@ fn check(scenario: Scenario, plan: Plan) -> u8 {
 
 fn run(options: Options) -> u8 {
   match options.command {
-    :plan(scenario) => print_plan(make_plan(read<Scenario>(scenario)))
-    :check(scenario, plan) => check(read<Scenario>(scenario), read<Plan>(plan))
+    :plan(scenario) => print_plan(make_plan(read_scenario(scenario, options.delays)))
+    :check(scenario, plan) => check(read_scenario(scenario, options.delays), read<Plan>(plan))
   }
 }
 

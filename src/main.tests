@@ -3,10 +3,15 @@ import server/scenarios { CommandResult, run_command, write_file }
 
 const port_file: Str = embed "../examples/scenario.json"
 const handmade_file: Str = embed "../examples/handmade.json"
+const delays_file: Str = embed "../examples/delays.json"
 
 fn with_tool(scene: fn()) {
-  files = [("port", port_file), ("handmade", handmade_file)]
-  scenarios.run(main, autostart: false, files: files.map(x => (x.0, x.1.bytes)), scene)
+  files = [
+    ("port", port_file.bytes),
+    ("handmade", handmade_file.bytes),
+    ("delays", delays_file.bytes),
+  ]
+  scenarios.run(main, autostart: false, files: files, scene)
 }
 
 fn rejected(message: Str) -> CommandResult {
@@ -59,5 +64,22 @@ test "plan exits with 0 if every ship has a berth" with scenarios {
     write_file("lighter", port_file.replace("90000", "9000"))
     planned = run_command("plan lighter")
     expect planned.exit_code == 0 and planned.stderr == ""
+  })
+}
+
+test "check shows what delays do to a plan" with scenarios {
+  findings = """
+    Aurora leaves 90 minutes before its cargo work is done
+    Dunlin can't arrive before 2027-01-06T15:00:00Z
+
+    """
+  with_tool(() => {
+    write_file("plan", run_command("plan port").stdout)
+    expect run_command("check port plan --delays delays")
+      == CommandResult { exit_code: 1, stdout: findings }
+
+    write_file("typo", delays_file.replace("Dunlin", "Dunlim"))
+    expect run_command("check port plan --delays typo")
+      == rejected("typo: Dunlim isn't in the scenario")
   })
 }
