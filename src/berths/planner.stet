@@ -1,21 +1,103 @@
 // Plans all of a scenario's ships: first come, first served, each as early as it can be. A ship
 // only jumps the queue if it would otherwise be refused.
 
-import ./checker { check_plan }
+import ./board { Board, by_earliest_arrival }
+import ./checker { Finding, check_bookings, check_plan }
 import ./plan { Booking, Plan, Refusal }
 import ./safety { is_safe }
 import ./scenario { Scenario }
-import ./search { explain_refusal, find_berth }
-import ./space { Footprint }
-import ./units { Minutes }
+import ./units { Minutes, Time }
 
 pub fn make_plan(scenario: Scenario) -> Plan {
   claim is_safe(scenario, result.bookings)
   claim every name, _ in scenario.vessels { result.bookings.has(name) != result.refused.has(name) }
 
-  var board = Board { now: 0 }
-  refused = board.place_all(scenario, scenario.vessels.keys())
-  checked(scenario, board.bookings(), refused)
+  var board = Board(scenario, Map(), 0)
+  refused = board.place_all(scenario, by_earliest_arrival(scenario, scenario.vessels.keys()))
+  still_refused = board.make_room(scenario, refused)
+  checked(scenario, board.bookings(), still_refused)
+}
+
+// Ships that have already arrived aren't safe, so no plan can be. That's for a person to resolve.
+pub data UnsafeAlongside { findings: List<Finding> }
+
+// Mends a plan for a scenario that has changed, as it does by `delays.with_delays`.
+//
+// A ship that has arrived stays where it is until its work is done. The other bookings stand if
+// they're still safe. Ships that lost theirs are placed next, then new ones, and last those that
+// were refused before.
+pub fn replan(scenario: Scenario, previous: Plan, now: Time) -> Plan fails UnsafeAlongside {
+  claim if succeeds { is_safe(scenario, result.bookings) }
+  claim if succeeds {
+    every name, _ in scenario.vessels { result.bookings.has(name) != result.refused.has(name) }
+  }
+
+  claim if succeeds { keeps_the_past(scenario, previous, result, now) }
+
+  arrived = arrived_ships(scenario, previous, now)
+  findings = check_bookings(scenario, arrived)
+  if not findings.is_empty() { fail UnsafeAlongside { findings } }
+
+  var board = Board(scenario, arrived, now.minute), displaced = List<Text>()
+  booked = previous.bookings.entry_list().sorted_by(entry => entry.value.arrival.minute)
+  for entry in booked {
+    (name, booking) = (entry.key, entry.value)
+    if arrived.has(name) or not scenario.vessels.has(name) { continue }
+    if not board.keep(scenario, name, booking) { displaced.push(name) }
+  }
+
+  unbooked = by_earliest_arrival(scenario, scenario.vessels.keys())
+    .filter(name => not previous.bookings.has(name))
+  added = unbooked.filter(name => not previous.refused.has(name))
+  left_over = board.place_all(scenario, by_earliest_arrival(scenario, displaced) + added)
+  var refused = board.make_room(scenario, left_over)
+
+  // No booking is moved for a ship that was already refused, or plans would change with no delay.
+  retried = unbooked.filter(name => previous.refused.has(name))
+  for name, refusal in board.place_all(scenario, retried) { refused[name] = refusal }
+
+  plan = checked(scenario, board.bookings(), refused)
+  if not keeps_the_past(scenario, previous, plan, now) { panic("the planner changed the past") }
+  plan
+}
+
+// A ship is taken to have come as it was booked to, unless the scenario now says that it couldn't.
+fn arrived_ships(scenario: Scenario, previous: Plan, now: Time) -> Map<Text, Booking> {
+  var arrived = Map<Text, Booking>()
+  for name, booking in previous.bookings {
+    if booking.arrival.minute > now.minute { continue }
+    vessel = scenario.vessels.get(name) else {
+      // If it's still there, the checker has to report it, since nothing says what room it takes.
+      if booking.departure.minute >= now.minute { arrived[name] = booking }
+      continue
+    }
+
+    if booking.arrival.minute < vessel.earliest_arrival.minute { continue }
+    done = Minutes.of(booking.arrival.minute + vessel.work_minutes())
+      else fail UnsafeAlongside { findings: [Finding { vessel: name, problem: :beyond_tide_data }] }
+    arrived[name] = Booking {
+      ..booking,
+      departure: Time { minute: max(done, booking.departure.minute) },
+    }
+  }
+
+  arrived
+}
+
+// A ship that has arrived keeps its place and its arrival, and leaves no sooner than it was to. No
+// other ship is booked before now.
+fn keeps_the_past(scenario: Scenario, previous: Plan, plan: Plan, now: Time) -> Bool {
+  every name, vessel in scenario.vessels {
+    if previous.bookings.get(name) is some(was)
+        and vessel.earliest_arrival.minute <= was.arrival.minute <= now.minute {
+      plan.bookings.get(name) is some(booking)
+        and booking.position == was.position
+        and booking.arrival == was.arrival
+        and booking.departure.minute >= was.departure.minute
+    } else {
+      plan.bookings.get(name) is not some(booking) or booking.arrival.minute >= now.minute
+    }
+  }
 }
 
 // The search is only tested, so no plan leaves without passing the checker, which is proved.
@@ -26,66 +108,4 @@ fn checked(scenario: Scenario, bookings: Map<Text, Booking>, refused: Map<Text, 
   plan = Plan { bookings, refused }
   if not check_plan(scenario, plan).is_empty() { panic("the planner made a plan that's wrong") }
   plan
-}
-
-// A plan in the making.
-type Board { now: Minutes, placed: Map<Text, Placed> = Map() }
-
-data Placed { booking: Booking, footprint: Footprint }
-
-// Places the ships in the order that they can arrive, and returns those that it couldn't.
-fn Board.place_all(edit self, scenario: Scenario, names: [Text]) -> Map<Text, Refusal> {
-  var refused = Map<Text, Refusal>()
-  for name in by_earliest_arrival(scenario, names) {
-    if not @place(scenario, name) {
-      refused[name] = explain_refusal(scenario, scenario.vessels[name], @now)
-    }
-  }
-
-  // Moving ships for one may open a berth for another, so this goes on until a round changes
-  // nothing.
-  loop {
-    before = refused.size
-    refused.retain((name, refusal) => refusal != :no_room or not @make_room_for(scenario, name))
-    if refused.size == before { return refused }
-    refused.retain((name, refusal) => refusal != :no_room or not @place(scenario, name))
-  }
-}
-
-// Gives a ship the berth that it would have if it went first, provided that all the ships in its
-// way can go elsewhere. So nobody loses a berth by it, though some may wait longer.
-fn Board.make_room_for(edit self, scenario: Scenario, name: Text) -> Bool {
-  var trial = Board { now: @now }
-  if not trial.place(scenario, name) { return false }
-  wanted = trial.placed[name].footprint
-
-  var displaced = List<Text>()
-  for other, ship in @placed {
-    if ship.footprint.overlaps(wanted) { displaced.push(other) } else { trial.placed[other] = ship }
-  }
-
-  for other in by_earliest_arrival(scenario, displaced) {
-    if not trial.place(scenario, other) { return false }
-  }
-
-  self = trial
-  true
-}
-
-fn by_earliest_arrival(scenario: Scenario, names: [Text]) -> List<Text> {
-  names.sorted_by(name => scenario.vessels[name].earliest_arrival.minute)
-}
-
-fn Board.place(edit self, scenario: Scenario, name: Text) -> Bool {
-  vessel = scenario.vessels[name]
-  taken = @placed.map((_, ship) => ship.footprint)
-  booking = find_berth(scenario, vessel, taken, @now) else return false
-  @placed[name] = Placed { booking, footprint: Footprint(vessel, booking) }
-  true
-}
-
-// Returns the bookings in order of arrival.
-fn Board.bookings(self) -> Map<Text, Booking> {
-  pairs = @placed.map((name, ship) => (name, ship.booking))
-  Map.of_pairs(pairs.sorted_by(pair => pair.1.arrival.minute))
 }

@@ -1,6 +1,7 @@
 import random
+import ./delays { Delay, Late, Stoppage, with_delays }
 import ./model
-import ./samples { booking_of, calm_port, coaster, drafts_of, quay_of, tide_of }
+import ./samples { at, booking_of, calm_port, coaster, drafts_of, quay_of, tide_of }
 import ./scenario { Vessel }
 
 expect make_plan(calm_port([])) == Plan { bookings: Map() }
@@ -59,5 +60,121 @@ test "the model allows each plan, and agrees with each refusal" (seed: u64) {
     if plan.refused.get(name) is some(refusal) {
       expect refusal == model.refusal(port, vessel, plan.bookings, 0)
     }
+  }
+}
+
+fn plan_of(bookings: [(Text, Booking)]) -> Plan { Plan { bookings: Map.of_pairs(bookings) } }
+
+fn late(vessel: Text, until: Minutes) -> Delay { :late(Late { vessel, until: at(until) }) }
+
+fn stopped(vessel: Text, minutes: Minutes) -> Delay {
+  :stoppage(Stoppage { vessel, at_minute: 1, minutes })
+}
+
+fn three_in_line() -> Scenario {
+  falling_tide([("A", coaster()), ("B", coaster()), ("C", coaster())])
+}
+
+const first = booking_of(5, 0, 100)
+const second = booking_of(5, 101, 201)
+const third = booking_of(5, 202, 302)
+const last = booking_of(5, 303, 403)
+
+fn after(delay: Delay, now: Minutes) -> Plan {
+  replan(
+    with_delays(three_in_line(), [delay]),
+    plan_of([("A", first), ("B", second), ("C", third)]),
+    at(now),
+  )
+}
+
+test "a late ship takes the next free berth, and the others keep theirs" {
+  expect after(late("A", 60), now: 50) == plan_of([("B", second), ("C", third), ("A", last)])
+}
+
+test "a ship that overruns stays where it is, and only the one in its way moves" {
+  expect after(stopped("A", 30), now: 50)
+    == plan_of([("A", booking_of(5, 0, 130)), ("C", third), ("B", last)])
+}
+
+test "a ship that has lost its berth goes before one that had none, and neither in the past" {
+  plan = replan(with_delays(three_in_line(), [late("B", 110)]), plan_of([("B", second)]), at(202))
+  expect plan.bookings["B"] == third and plan.bookings["A"] == last
+}
+
+test "a ship alongside that would now ground is reported, and isn't moved" {
+  port = with_delays(falling_tide([("deep", deep(0))]), [stopped("deep", 60)])
+  expect replan(port, plan_of([("deep", first)]), at(50)) fails UnsafeAlongside {
+    findings: [Finding { problem: :too_shallow(_), .. }],
+  }
+}
+
+test "a ship alongside whose work would outlast the tide data is reported" {
+  expect after(stopped("A", 901), now: 50) fails UnsafeAlongside {
+    findings: [Finding { problem: :beyond_tide_data, .. }],
+  }
+
+  expect after(stopped("C", 4_223_371_579), now: 250) fails UnsafeAlongside {
+    findings: [Finding { problem: :beyond_tide_data, .. }],
+  }
+}
+
+test "a ship that's no longer in the scenario is dropped, unless it's still alongside" {
+  previous = plan_of([("gone", second)])
+  expect replan(calm_port([]), previous, at(each(100, 202))) == plan_of([])
+  expect replan(calm_port([]), previous, at(each(101, 201))) fails UnsafeAlongside {
+    findings: [Finding { problem: :unknown_vessel, .. }],
+  }
+}
+
+test "a booking is moved for a new ship that needs its tide, but not for one already refused" {
+  port = falling_tide([("A", coaster()), ("deep", deep(0))])
+  previous = plan_of([("A", second)])
+  expect replan(port, previous, at(10))
+    == plan_of([("deep", booking_of(5, 10, 110)), ("A", booking_of(5, 111, 211))])
+
+  with_refusal = Plan { ..previous, refused: Map.of_pairs([("deep", :no_room)]) }
+  expect replan(port, with_refusal, at(10)) == with_refusal
+  expect replan(port, with_refusal, at(0)) == plan_of([("deep", first), ("A", second)])
+}
+
+test "with no delay, replanning changes no booking" (seed: u64) {
+  var rng = random.new(seed)
+  port = model.random_port(edit rng)
+  previous = make_plan(port)
+  plan = replan(port, previous, at(rng.below(40)))
+  expect previous.bookings.all((name, booking) => plan.bookings.get(name) == booking)
+}
+
+test "the model allows each new plan, and agrees with each refusal or failure" (seed: u64) {
+  var rng = random.new(seed), delays = List<Delay>()
+  port = model.random_port(edit rng)
+  previous = make_plan(port)
+  for name, _ in port.vessels {
+    if rng.chance(0.3) { delays.push(late(name, rng.below(40))) }
+    if rng.chance(0.3) { delays.push(stopped(name, rng.below(10))) }
+  }
+
+  delayed = with_delays(port, delays)
+  now = rng.below(30)
+  var alongside = Map<Text, Booking>()
+  for name, was in previous.bookings {
+    vessel = delayed.vessels[name]
+    if vessel.earliest_arrival.minute <= was.arrival.minute <= now {
+      alongside[name] = Booking { ..was, departure: at(was.arrival.minute + vessel.work_minutes()) }
+    }
+  }
+
+  if not model.allows_all(delayed, alongside) {
+    expect replan(delayed, previous, at(now)) fails UnsafeAlongside { .. }
+    return
+  }
+
+  plan = replan(delayed, previous, at(now))
+  expect model.allows_all(delayed, plan.bookings)
+  expect alongside.all((name, booking) => plan.bookings.get(name) == booking)
+  expect plan.bookings.all((name, booking) => alongside.has(name) or booking.arrival.minute >= now)
+  for name, refusal in plan.refused {
+    expect refusal == model.refusal(delayed, delayed.vessels[name], plan.bookings, now)
   }
 }
