@@ -7,8 +7,9 @@ import printf
 import ./berths/checker { check_plan }
 import ./berths/delays { Delay, with_delays }
 import ./berths/plan { Plan }
-import ./berths/planner { make_plan }
+import ./berths/planner { make_plan, replan }
 import ./berths/scenario { Scenario }
+import ./berths/units { Time }
 
 // Gives ships a place and a time along a tidal quay.
 data Options {
@@ -17,14 +18,21 @@ data Options {
 }
 
 type Command =
-  | plan(scenario: cli.File)                   // print a plan
-  | check(scenario: cli.File, plan: cli.File)  // list what's wrong with a plan
+  | plan(scenario: cli.File)                            // print a plan
+  | check(scenario: cli.File, plan: cli.File)           // list what's wrong with a plan
+  | replan(scenario: cli.File, plan: cli.File, Replan)  // mend a plan after delays
+
+data Replan {
+  now: Time,  // ships booked until this time have arrived, unless they're late
+}
 
 Options is cli.Cli { delays as "--delays FILE", command as "COMMAND" }
+Replan is cli.Cli { now as "--now TIME" }
 
 type Failure = bad_input(Text) | lost_output(Text)
 
 const needs_attention: u8 = 1
+const no_safe_plan: u8 = 4
 
 fn read<T: Json + Owned>(file: cli.File) -> T {
   bytes = io.read(file.path()) catch e { fail Failure.bad_input(e.unquoted()) }
@@ -62,10 +70,22 @@ fn check(scenario: Scenario, plan: Plan) -> u8 {
   needs_attention
 }
 
+fn mend(scenario: Scenario, previous: Plan, now: Time) -> u8 {
+  plan = replan(scenario, previous, now) catch e {
+    complain("no plan is safe, because of ships that have already arrived")
+    for finding in e.findings { complain("{finding}") }
+    return no_safe_plan
+  }
+
+  print_plan(plan)
+}
+
 fn run(options: Options) -> u8 {
   match options.command {
     :plan(scenario) => print_plan(make_plan(read_scenario(scenario, options.delays)))
     :check(scenario, plan) => check(read_scenario(scenario, options.delays), read<Plan>(plan))
+    :replan(scenario, plan, when) =>
+      mend(read_scenario(scenario, options.delays), read<Plan>(plan), when.now)
   }
 }
 

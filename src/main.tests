@@ -83,3 +83,34 @@ test "check shows what delays do to a plan" with scenarios {
       == rejected("typo: Dunlim isn't in the scenario")
   })
 }
+
+test "replan prints a plan that's safe with the delays" with scenarios {
+  with_tool(() => {
+    write_file("plan", run_command("plan port").stdout)
+    mended = run_command("replan port plan --delays delays --now 2027-01-06T06:00:00Z")
+    expect mended.exit_code == 1 and mended.stderr == goliath_refused
+    expect json.decode<Plan>(mended.stdout).bookings
+        .map((name, booking) => "{name} {booking.arrival}")
+      == [
+        "Bittern 2027-01-06T01:00:00Z",
+        "Aurora 2027-01-06T02:46:00Z",
+        "Corvus 2027-01-06T13:17:00Z",
+        "Dunlin 2027-01-06T15:00:00Z",
+      ]
+
+    write_file("mended", mended.stdout)
+    expect run_command("check port mended --delays delays").exit_code == 0
+  })
+}
+
+test "replan prints no plan if a ship alongside isn't safe" with scenarios {
+  stderr = """
+    berth: no plan is safe, because of ships that have already arrived
+    berth: Aurora first lacks water at 2027-01-06T07:24:00Z: it needs a depth of 10.513 m, and has 10.500 m
+
+    """
+  with_tool(() => {
+    expect run_command("replan port handmade --now 2027-01-06T02:00:00Z")
+      == CommandResult { exit_code: 4, stderr }
+  })
+}

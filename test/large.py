@@ -64,6 +64,14 @@ def exercise(name, port):
     save("plan", plan)
     run("check", name, "plan", exit_code=0)
 
+    save("delays", [
+        {"type": "stoppage", "vessel": ship, "at_minute": 60, "minutes": 300}
+        for ship in list(plan["bookings"])[100::10]
+    ])
+    mended = run("replan", name, "plan", "--delays", "delays", "--now", at(0), exit_code=1)
+    save("mended", json.loads(mended))
+    run("check", name, "mended", "--delays", "delays", exit_code=0)
+
 
 exercise("steady", scenario(4000, YEAR, YEAR))
 exercise("queue", scenario(1000, YEAR, 1))

@@ -22,5 +22,15 @@ expect_text() {
 expect_exit 1 check "$examples/scenario.json" "$examples/handmade.json"
 expect_text out 'Dunlin overlaps Aurora'
 
+expect_exit 1 plan "$examples/scenario.json"
+expect_text err 'Goliath is refused'
+mv out plan.json
+
+expect_exit 1 replan "$examples/scenario.json" plan.json --delays "$examples/delays.json" \
+  --now 2027-01-06T06:00:00Z
+mv out new.json
+expect_exit 0 check "$examples/scenario.json" new.json --delays "$examples/delays.json"
+expect_text out 'The plan is safe: 4 booked, 1 refused.'
+
 expect_exit 2 check missing missing
 expect_text err 'no such file or folder'
