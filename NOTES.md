@@ -1,12 +1,15 @@
 # Notes
 
 ## Open questions about the spec
-Each has the safer answer for now.
 - **May two ships share a clearance?** No. The gap between two hulls is at least the sum of the
   clearances that face each other.
 - **May a clearance reach past the end of the quay?** No, since mooring lines need quay too.
 - **May a ship arrive in the minute that another leaves the same place?** No. A ship is there both
   on arrival and on departure, so the next comes a minute later at the soonest.
+- **What if a delay will ground a ship that's already alongside?** Replanning fails, and says when
+  and by how much. A person has to change its cargo schedule, since the planner can't move it.
+- **Is a long gap between two tide predictions "beyond the tide data"?** No. Only times before the
+  first and after the last are, as the spec gives no longest gap. A missing day is bridged by a line.
 
 ## Rules that must always hold
 1. Two ships that are there at the same time never overlap, clearances included.
@@ -18,3 +21,22 @@ Each has the safer answer for now.
 5. No ship is forgotten. Each gets a berth, or is refused with a true reason, and only if there's
    no safe berth left for it.
 6. Replanning never moves a ship that's already alongside, and never books one in the past.
+
+## Other rules
+- In each minute, a ship's deepest draft is set against the lowest tide, and both are rounded to the
+  safe side. So a stay that clears by less than one minute's change may be rejected.
+- Exactly the margin is enough. Depth counts under the hull, and not under the clearances.
+- A planned stay is as long as the cargo schedule, which has to include any time for mooring. A
+  handmade one may be longer, and the ship then keeps its last cargo.
+- The way in from the sea isn't considered, and a ship never shifts along the quay during its stay.
+- Ships that can arrive at the same time are served in the order that they're listed.
+- A check doesn't question the reason that a plan gives for refusing a ship.
+- In a replan, a ship that's booked at or before `now` has arrived, unless its earliest arrival is
+  now after that booking. It stays until it was to leave, or until its work is done if that's later.
+- A ship that has left stays in the plan, and needs its tide data, until it's taken out of the
+  scenario. A ship that's taken out loses its booking, but replanning fails if it's still alongside.
+- A replan keeps each other booking that's still safe, and of two that clash, the earlier. It moves a
+  safe one only for a delayed, displaced or new ship that would otherwise be refused. A ship that was
+  refused before only gets room that's free.
+- Stoppages apply in order, each to the schedule that the earlier ones left. The weight during one is
+  rounded up to a kilogram.
