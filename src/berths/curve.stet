@@ -60,8 +60,6 @@ fn count_up_to<P: Point>(curve: Curve<P>, x: Int) -> Size {
   claim result <= curve.size
   claim every i in 0..curve.size { (i < result) == (curve[i].x() <= x) }
 
-  proof points_are_sorted(curve)
-
   curve.partition_point(point => point.x() <= x)
 }
 
@@ -97,15 +95,10 @@ pub fn bounds_over<P: Point>(curve: Curve<P>, from: Int, to: Int) -> Bounds {
   var low = min(start.low, end.low), high = max(start.high, end.high)
   first = count_up_to(curve, from)
   for i in first..count_up_to(curve, to) {
-    invariant low <= min(start.low, end.low) and high >= max(start.high, end.high)
-    invariant every j in first..i { low <= curve[j].y() <= high }
-
     low = min(low, curve[i].y())
     high = max(high, curve[i].y())
   }
 
-  proof widen(value_at(curve, whole(from)), start.low, start.high, low, high)
-  proof widen(value_at(curve, whole(to)), end.low, end.high, low, high)
   prove every x: Ratio {
     if x.is_within(from, to) { value_at(curve, x).is_within(low, high) }
   } by {

@@ -6,11 +6,6 @@ proof fn points_are_sorted<P: Point>(curve: Curve<P>) {
   }
 }
 
-proof fn widen(value: Ratio, low: Int, high: Int, lower: Int, higher: Int) {
-  require value.is_within(low, high), lower <= low, high <= higher
-  claim value.is_within(lower, higher)
-}
-
 // A straight line stays within any bounds that hold on both sides.
 proof fn line_stays_within(
   x0: Int,
@@ -68,16 +63,11 @@ proof fn extremes_are_at_ends_or_points<P: Point>(
       spec y0 = curve[next - 1].y()
       spec x1 = curve[next].x()
       spec y1 = curve[next].y()
-      prove x0 * x.bottom <= x.top
       prove x0 <= to
-      prove line_at(x0, y0, x1, y1, whole(max(from, x0))).is_within(low, high) by {
-        cases from < x0
-      }
+      prove line_at(x0, y0, x1, y1, whole(max(from, x0))).is_within(low, high)
 
-      prove line_at(x0, y0, x1, y1, whole(min(to, x1))).is_within(low, high) by { cases to < x1 }
+      prove line_at(x0, y0, x1, y1, whole(min(to, x1))).is_within(low, high)
       line_stays_within(x0, y0, x1, y1, max(from, x0), min(to, x1), low, high, x)
     }
-  } else {
-    prove curve[curve.size - 1].x() <= to
   }
 }
