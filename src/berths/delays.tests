@@ -1,7 +1,9 @@
+import random
+import ./model
 import ./samples { at, calm_port, cargo_of, coaster }
 
-fn delayed(delays: [Delay]) -> Vessel {
-  with_delays(calm_port([("A", coaster(earliest: 20))]), delays).vessels["A"]
+fn delayed(delays: [Delay], vessel: Vessel = coaster(earliest: 20)) -> Vessel {
+  with_delays(calm_port([("A", vessel)]), delays).vessels["A"]
 }
 
 fn stop(at_minute: Minutes, minutes: Minutes) -> Delay {
@@ -21,6 +23,14 @@ test "a stoppage holds the cargo where it is, at any point of the work or after 
   expect delayed([stop(25, 0)]).cargo == coaster().cargo
 }
 
+test "the weight during a stoppage is rounded up, whether the ship is loading or unloading" {
+  vessel = Vessel { ..coaster(), cargo: cargo_of([(0, 0), (3, 1000), (6, 0)]) }
+  expect delayed([stop(1, 10)], vessel).cargo
+    == cargo_of([(0, 0), (1, 333.334), (11, 333.334), (13, 1000), (16, 0)])
+  expect delayed([stop(5, 10)], vessel).cargo
+    == cargo_of([(0, 0), (3, 1000), (5, 333.334), (15, 333.334), (16, 0)])
+}
+
 test "a second stoppage counts the minutes of the first" {
   expect delayed([stop(0, 30), stop(80, 5)]).cargo
     == cargo_of([(0, 0), (30, 0), (80, 500), (85, 500), (135, 1000)])
@@ -29,4 +39,13 @@ test "a second stoppage counts the minutes of the first" {
 test "a delay that can't apply is refused" {
   expect delayed([:late(Late { vessel: "B", until: at(50) })]) fails :unknown_vessel("B")
   expect delayed([stop(0, 4_223_371_679)]) fails :endless("A")
+}
+
+test "delays leave the scenario that the model's do" (seed: u64) {
+  var rng = random.new(seed)
+  port = model.random_port(edit rng)
+  delays = model.random_delays(edit rng, port)
+  found = with_delays(port, delays)
+  expect found == model.delayed(port, delays)
+  expect found.vessels.keys() == port.vessels.keys()
 }

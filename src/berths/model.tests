@@ -2,6 +2,7 @@
 // ports to try it on. Lengths are whole metres there, so trying each whole metre misses no berth.
 
 import random { Rng }
+import ./delays { Delay, Late, Stoppage }
 import ./plan { Booking, Refusal }
 import ./samples { at, booking_of }
 import ./scenario { DraftRow, Load, Prediction, Scenario, Section, Vessel }
@@ -51,6 +52,66 @@ fn random_vessel(edit rng: Rng) -> Vessel {
 pub fn random_booking(edit rng: Rng) -> Booking {
   arrival = rng.below(30)
   booking_of(Metres(rng.below(10)), arrival, arrival + 1 + rng.below(15))
+}
+
+// A ship may have several delays, in any order. A stoppage falls anywhere in the work, or after it.
+pub fn random_delays(edit rng: Rng, port: Scenario) -> List<Delay> {
+  var delays = List<Delay>()
+  for vessel, _ in port.vessels {
+    if rng.chance(0.3) {
+      delays.push(:late(Late { vessel, until: at(rng.below(40)) }))
+    }
+
+    for _ in 0..2 {
+      if rng.chance(0.25) {
+        delays.push(:stoppage(Stoppage {
+          vessel,
+          at_minute: rng.below(12),
+          minutes: rng.below(10),
+        }))
+      }
+    }
+  }
+
+  rng.shuffle(edit delays)
+  delays
+}
+
+pub fn delayed(take port: Scenario, delays: [Delay]) -> Scenario {
+  for delay in delays {
+    match delay {
+      :late(Late { vessel, until }) => {
+        edit earliest = port.vessels[vessel].earliest_arrival
+        earliest = at(max(earliest.minute, until.minute))
+      }
+      :stoppage(Stoppage { vessel, at_minute, minutes }) =>
+        port.vessels[vessel] = stopped(port.vessels[vessel], at_minute, minutes)
+    }
+  }
+
+  port
+}
+
+// Runs a clock through the stay, and notes the weight wherever the work changes its pace.
+fn stopped(vessel: Vessel, from: Int, minutes: Int) -> Vessel {
+  if minutes == 0 { return vessel }
+  planned = vessel.cargo.map(row => (Int(row.minute), row.tonnes.units))
+  var cargo = List<Load>(), minute = 0
+  for worked in 0..=max(work_of(vessel), from) {
+    (_, high) = interpolate(planned, min(worked, work_of(vessel))) else panic("it's in the work")
+    if worked == from {
+      cargo.push(Load { minute, tonnes: Tonnes.units(high) })
+      minute += minutes
+    }
+
+    if worked == from or planned.any(row => row.0 == worked) {
+      cargo.push(Load { minute, tonnes: Tonnes.units(high) })
+    }
+
+    minute += 1
+  }
+
+  Vessel { ..vessel, cargo }
 }
 
 // The value at x, rounded down and up, or none beyond the points.

@@ -147,15 +147,11 @@ test "with no delay, replanning changes no booking" (seed: u64) {
 }
 
 test "the model allows each new plan, and agrees with each refusal or failure" (seed: u64) {
-  var rng = random.new(seed), delays = List<Delay>()
+  var rng = random.new(seed)
   port = model.random_port(edit rng)
   previous = make_plan(port)
-  for name, _ in port.vessels {
-    if rng.chance(0.3) { delays.push(late(name, rng.below(40))) }
-    if rng.chance(0.3) { delays.push(stopped(name, rng.below(10))) }
-  }
-
-  delayed = with_delays(port, delays)
+  delays = model.random_delays(edit rng, port)
+  delayed = model.delayed(port, delays)
   now = rng.below(30)
   var alongside = Map<Text, Booking>()
   for name, was in previous.bookings {
@@ -166,11 +162,11 @@ test "the model allows each new plan, and agrees with each refusal or failure" (
   }
 
   if not model.allows_all(delayed, alongside) {
-    expect replan(delayed, previous, at(now)) fails UnsafeAlongside { .. }
+    expect replan(with_delays(port, delays), previous, at(now)) fails UnsafeAlongside { .. }
     return
   }
 
-  plan = replan(delayed, previous, at(now))
+  plan = replan(with_delays(port, delays), previous, at(now))
   expect model.allows_all(delayed, plan.bookings)
   expect alongside.all((name, booking) => plan.bookings.get(name) == booking)
   expect plan.bookings.all((name, booking) => alongside.has(name) or booking.arrival.minute >= now)
