@@ -31,11 +31,21 @@ pub spec fn Ratio.is_within(self, low: Int, high: Int) -> Bool {
 
 pub spec fn Ratio.plus(self, n: Int) -> Ratio { Ratio { top: @top + n * @bottom, bottom: @bottom } }
 
+pub spec fn Ratio.down(self) -> Int { @top.floor_div(@bottom) }
+pub spec fn Ratio.up(self) -> Int { @top.ceil_div(@bottom) }
+
 pub spec fn Ratio.is_at_most(self, other: Ratio) -> Bool {
   @top * other.bottom <= other.top * @bottom
 }
 
-spec fn line_at(x0: Int, y0: Int, x1: Int, y1: Int, x: Ratio) -> Ratio {
+// Whether this is no less than the other, and at most so much more.
+pub spec fn Ratio.is_just_over(self, other: Ratio, most: Int) -> Bool {
+  other.is_at_most(self) and @is_at_most(other.plus(most))
+}
+
+pub spec fn Ratio.equals(self, other: Ratio) -> Bool { @top * other.bottom == other.top * @bottom }
+
+pub spec fn line_at(x0: Int, y0: Int, x1: Int, y1: Int, x: Ratio) -> Ratio {
   require x0 < x1
 
   Ratio {
@@ -66,6 +76,8 @@ fn count_up_to<P: Point>(curve: Curve<P>, x: Int) -> Size {
 fn bounds_on_line(x0: X, y0: Y, x1: X, y1: Y, x: Int) -> Bounds {
   require x0 <= x < x1
   claim line_at(x0, y0, x1, y1, whole(x)).is_within(result.low, result.high)
+  claim result.low == line_at(x0, y0, x1, y1, whole(x)).down()
+  claim result.high == line_at(x0, y0, x1, y1, whole(x)).up()
 
   climb = (y1 - y0) * (x - x0)
   Bounds { low: y0 + climb.floor_div(x1 - x0), high: y0 + climb.ceil_div(x1 - x0) }
@@ -73,6 +85,8 @@ fn bounds_on_line(x0: X, y0: Y, x1: X, y1: Y, x: Int) -> Bounds {
 
 // Returns the value at x, rounded down and rounded up.
 pub fn bounds_at<P: Point>(curve: Curve<P>, x: Int) -> Bounds {
+  claim result.low == value_at(curve, whole(x)).down()
+  claim result.high == value_at(curve, whole(x)).up()
   claim value_at(curve, whole(x)).is_within(result.low, result.high)
 
   next = count_up_to(curve, x)

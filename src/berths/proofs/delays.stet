@@ -1,0 +1,187 @@
+part of delays
+
+spec fn is_paused(planned: Schedule, stoppage: Stoppage, cargo: Schedule) -> Bool {
+  opaque
+  every elapsed: Ratio {
+    if elapsed.top >= 0 {
+      value_at(cargo, elapsed).is_just_over(value_at(planned, progress(stoppage, elapsed)), 1)
+        and if whole(cargo[cargo.size - 1].minute).is_at_most(elapsed) {
+          whole(planned[planned.size - 1].minute).is_at_most(progress(stoppage, elapsed))
+        }
+    }
+  }
+}
+
+spec fn is_applied(delay: Delay, before: Vessel, after: Vessel) -> Bool {
+  match delay {
+    :late(late) => after == Vessel { ..before, earliest_arrival: after.earliest_arrival }
+      and after.earliest_arrival.minute == max(before.earliest_arrival.minute, late.until.minute)
+    :stoppage(stoppage) => after == Vessel { ..before, cargo: after.cargo }
+      and is_paused(before.cargo, stoppage, after.cargo)
+  }
+}
+
+proof fn one_more_delay(
+  delays: [Delay],
+  name: Text,
+  planned: Vessel,
+  before: Vessel,
+  after: Vessel,
+) {
+  require delays.size > 0, is_delayed(delays[..delays.size - 1], name, planned, before)
+  require if delays[delays.size - 1].vessel() == name {
+    is_applied(delays[delays.size - 1], before, after)
+  } else {
+    after == before
+  }
+
+  claim is_delayed(delays, name, planned, after)
+
+  spec earlier = delays[..delays.size - 1]
+  spec count = earlier.count(delay => delay is :stoppage(stoppage) and stoppage.vessel == name)
+  if delays[delays.size - 1] is :stoppage(stoppage) and stoppage.vessel == name {
+    prove every elapsed: Ratio {
+      if elapsed.top >= 0 {
+        value_at(after.cargo, elapsed)
+          .is_just_over(value_at(planned.cargo, progress_after(delays, name, elapsed)), count + 1)
+      }
+    } by {
+      spec worked = progress(stoppage, elapsed)
+      prove worked.top >= 0
+      curve.just_over_chains(
+        value_at(planned.cargo, progress_after(earlier, name, worked)),
+        value_at(before.cargo, worked),
+        value_at(after.cargo, elapsed),
+        count,
+        1,
+      )
+    }
+  }
+}
+
+proof fn kept_load_is_close(planned: Schedule, stoppage: Stoppage, load: Load) {
+  claim every turn in planned {
+    if turn.tonnes == load.tonnes and progress(stoppage, whole(load.minute)) == whole(turn.minute) {
+      is_close(planned, stoppage, load)
+    }
+  }
+
+  prove every i in 0..planned.size {
+    value_at(planned, whole(planned[i].minute)).equals(whole(planned[i].y()))
+  } by {
+    curve.passes_through(planned, i)
+  }
+}
+
+proof fn close_at_loads_is_enough(planned: Schedule, stoppage: Stoppage, cargo: Schedule) {
+  require stoppage.minutes > 0, has_every_turn(planned, stoppage, cargo)
+  require every load in cargo { is_close(planned, stoppage, load) }
+  claim is_paused(planned, stoppage, cargo)
+
+  curve.points_are_sorted(cargo)
+  spec end = cargo[cargo.size - 1].minute
+  prove end >= stoppage.at_minute + stoppage.minutes
+  prove end >= planned[planned.size - 1].minute + stoppage.minutes
+  prove every elapsed: Ratio {
+    if elapsed.top >= 0 {
+      value_at(cargo, elapsed).is_just_over(value_at(planned, progress(stoppage, elapsed)), 1)
+    }
+  } by {
+    close_between_loads(planned, stoppage, cargo, elapsed)
+  }
+
+  prove every elapsed: Ratio {
+    if whole(end).is_at_most(elapsed) {
+      whole(planned[planned.size - 1].minute).is_at_most(progress(stoppage, elapsed))
+    }
+  } by {
+    mul_monotonic(planned[planned.size - 1].minute + stoppage.minutes, end, elapsed.bottom)
+    mul_monotonic(stoppage.at_minute + stoppage.minutes, end, elapsed.bottom)
+    mul_monotonic(stoppage.at_minute, end, elapsed.bottom)
+  }
+}
+
+spec fn is_close(planned: Schedule, stoppage: Stoppage, load: Load) -> Bool {
+  whole(load.y()).is_just_over(value_at(planned, progress(stoppage, whole(load.minute))), 1)
+}
+
+// The new schedule has an entry wherever the work changes its pace.
+spec fn has_every_turn(planned: Schedule, stoppage: Stoppage, cargo: Schedule) -> Bool {
+  cargo.any(load => load.minute == stoppage.at_minute)
+    and cargo.any(load => load.minute == stoppage.at_minute + stoppage.minutes)
+    and every turn in planned {
+      cargo.any(
+        load => load.minute
+          == turn.minute + if turn.minute > stoppage.at_minute { stoppage.minutes } else { 0 }
+      )
+    }
+}
+
+proof fn close_between_loads(
+  planned: Schedule,
+  stoppage: Stoppage,
+  cargo: Schedule,
+  elapsed: Ratio,
+) {
+  require elapsed.top >= 0, stoppage.minutes > 0, has_every_turn(planned, stoppage, cargo)
+  require every load in cargo { is_close(planned, stoppage, load) }
+  claim value_at(cargo, elapsed).is_just_over(value_at(planned, progress(stoppage, elapsed)), 1)
+
+  spec stop = stoppage.at_minute
+  spec shift = stoppage.minutes
+  curve.points_are_sorted(cargo)
+  if cargo.find_where(load => elapsed.top < load.x() * elapsed.bottom) is some(next) {
+    spec left = cargo[next - 1]
+    spec right = cargo[next]
+    prove every load in cargo { not (left.minute < load.minute < right.minute) }
+    prove is_close(planned, stoppage, left) and is_close(planned, stoppage, right)
+    prove elapsed.is_within(left.x(), right.x())
+    prove value_at(cargo, elapsed)
+      == curve.line_at(left.x(), left.y(), right.x(), right.y(), elapsed)
+    if right.minute <= stop {
+      mul_monotonic(right.minute, stop, elapsed.bottom)
+      curve.chord_stays_just_over(planned, left.x(), left.y(), right.x(), right.y(), elapsed)
+    } else if left.minute >= stop + shift {
+      mul_monotonic(stop + shift, left.minute, elapsed.bottom)
+      mul_monotonic(stop + 1, stop + shift, elapsed.bottom)
+      curve.chord_stays_just_over(
+        planned,
+        left.x() - shift,
+        left.y(),
+        right.x() - shift,
+        right.y(),
+        elapsed.plus(-shift),
+      )
+    } else {
+      mul_monotonic(stop, left.minute, elapsed.bottom)
+      mul_monotonic(right.minute, stop + shift, elapsed.bottom)
+      prove progress(stoppage, elapsed) == whole(stop)
+      spec held = value_at(planned, whole(stop))
+      spec low = min(left.y(), right.y())
+      spec high = max(left.y(), right.y())
+      curve.line_stays_within(
+        left.x(),
+        left.y(),
+        right.x(),
+        right.y(),
+        left.x(),
+        right.x(),
+        low,
+        high,
+        elapsed,
+      )
+      curve.at_most_chains(held, whole(low), value_at(cargo, elapsed))
+      curve.at_most_chains(value_at(cargo, elapsed), whole(high), held.plus(1))
+    }
+  } else {
+    spec last = cargo[cargo.size - 1]
+    prove is_close(planned, stoppage, last)
+    prove last.minute >= stop + shift
+    prove last.minute >= planned[planned.size - 1].minute + shift
+    mul_monotonic(stop + shift, last.minute, elapsed.bottom)
+    mul_monotonic(stop, last.minute, elapsed.bottom)
+    mul_monotonic(planned[planned.size - 1].minute + shift, last.minute, elapsed.bottom)
+    curve.is_level_after_end(planned, whole(last.minute - shift))
+    curve.is_level_after_end(planned, elapsed.plus(-shift))
+  }
+}
