@@ -39,4 +39,5 @@
   safe one only for a delayed, displaced or new ship that would otherwise be refused. A ship that was
   refused before only gets room that's free.
 - Stoppages apply in order, each to the schedule that the earlier ones left. The weight during one is
-  rounded up to a kilogram.
+  rounded up to a kilogram. If that changes it, and the ship's draft table falls anywhere as the
+  weight rises, the table is deepened by its steepest fall per kilogram: 1 mm for a real ship.

@@ -122,6 +122,41 @@ pub fn bounds_over<P: Point>(curve: Curve<P>, from: Int, to: Int) -> Bounds {
   Bounds { low, high }
 }
 
+// Returns the most that the curve falls in one step of x, rounded up, or 0 if it never falls.
+pub fn steepest_fall<P: Point>(curve: Curve<P>) -> Int {
+  claim 0 <= result <= 2_000_000_000
+  claim falls_at_most(curve, result)
+
+  var steepest = 0
+  for i in 1..curve.size {
+    invariant 0 <= steepest <= 2_000_000_000
+    invariant every j in 1..i {
+      curve[j - 1].y() - curve[j].y() <= steepest * (curve[j].x() - curve[j - 1].x())
+    }
+
+    fall = (curve[i - 1].y() - curve[i].y()).ceil_div(curve[i].x() - curve[i - 1].x())
+    prove every j in 1..=i {
+      curve[j - 1].y() - curve[j].y() <= max(steepest, fall) * (curve[j].x() - curve[j - 1].x())
+    } by {
+      mul_monotonic(
+        if j < i { steepest } else { fall },
+        max(steepest, fall),
+        curve[j].x() - curve[j - 1].x(),
+      )
+    }
+
+    steepest = max(steepest, fall)
+  }
+
+  steepest
+}
+
+pub spec fn falls_at_most<P: Point>(curve: Curve<P>, rate: Int) -> Bool {
+  every i in 1..curve.size {
+    curve[i - 1].y() - curve[i].y() <= rate * (curve[i].x() - curve[i - 1].x())
+  }
+}
+
 // Returns the first whole x, up to `to`, at which a curve that's below the level at `from` reaches
 // it.
 pub fn first_reaching<P: Point>(curve: Curve<P>, level: Int, from: Int, to: Int) -> Int? {

@@ -1,9 +1,12 @@
 // Delays, and the scenario that they leave.
 
 import json { Json }
-import ./curve { Ratio, bounds_at, value_at, whole }
-import ./scenario { Load, Scenario, Schedule, Vessel }
-import ./units { Minutes, Time, Tonnes }
+import ./curve { Curve, Ratio, bounds_at, steepest_fall, value_at, whole }
+import ./exact_delays {
+  draft_at, hides_no_draft, is_delayed, keeps_weights, progress, progress_after,
+}
+import ./scenario { DraftRow, Load, Scenario, Schedule, Vessel }
+import ./units { Distance, Metres, Minutes, Time, Tonnes }
 
 part proofs/delays
 
@@ -17,13 +20,14 @@ pub data Late { vessel: Text, until: Time }
 // the schedule's last minute just holds the ship at its berth.
 pub data Stoppage { vessel: Text, at_minute: Minutes, minutes: Minutes }
 
-pub type DelayError = unknown_vessel(Text) | endless(Text)
+pub type DelayError = unknown_vessel(Text) | endless(Text) | bottomless(Text)
 
 pub DelayError is Shown {
   fn text(self) -> Text {
     match self {
       :unknown_vessel(name) => "{name} isn't in the scenario"
       :endless(name) => "{name} would work for over 8,000 years"
+      :bottomless(name) => "{name} would have a draft of over 1,000 km"
     }
   }
 }
@@ -33,55 +37,6 @@ pub fn Delay.vessel(self) -> Str {
     :late(late) => late.vessel
     :stoppage(stoppage) => stoppage.vessel
   }
-}
-
-// How far the work has come at some time after the ship arrives, in minutes of the schedule that it
-// had before this stoppage.
-spec fn progress(stoppage: Stoppage, elapsed: Ratio) -> Ratio {
-  stop = whole(stoppage.at_minute)
-  if not stop.is_at_most(elapsed) { return elapsed }
-  resumed = elapsed.plus(-stoppage.minutes)
-  if stop.is_at_most(resumed) { resumed } else { stop }
-}
-
-// The same after all of a ship's stoppages, in minutes of the schedule that it began with.
-spec fn progress_after(delays: [Delay], name: Text, elapsed: Ratio) -> Ratio {
-  last = delays.last() else return elapsed
-  before_last = if last is :stoppage(stoppage) and stoppage.vessel == name {
-    progress(stoppage, elapsed)
-  } else {
-    elapsed
-  }
-
-  progress_after(delays[..delays.size - 1], name, before_last)
-}
-
-spec fn earliest_after(delays: [Delay], name: Text, earliest: Int) -> Int {
-  last = delays.last() else return earliest
-  before_last = earliest_after(delays[..delays.size - 1], name, earliest)
-  if last is :late(late) and late.vessel == name {
-    max(before_last, late.until.minute)
-  } else {
-    before_last
-  }
-}
-
-// What the delays make of a ship. Its schedule is never lighter than the exact weight, and each of
-// its stoppages adds a kilogram at most. It doesn't end before the work is really done.
-spec fn is_delayed(delays: [Delay], name: Text, planned: Vessel, vessel: Vessel) -> Bool {
-  stoppages = delays.count(delay => delay is :stoppage(stoppage) and stoppage.vessel == name)
-  vessel == Vessel { ..planned, earliest_arrival: vessel.earliest_arrival, cargo: vessel.cargo }
-    and vessel.earliest_arrival.minute
-      == earliest_after(delays, name, planned.earliest_arrival.minute)
-    and every elapsed: Ratio {
-      if elapsed.top >= 0 {
-        value_at(vessel.cargo, elapsed)
-            .is_just_over(value_at(planned.cargo, progress_after(delays, name, elapsed)), stoppages)
-          and if whole(vessel.work_minutes()).is_at_most(elapsed) {
-            whole(planned.work_minutes()).is_at_most(progress_after(delays, name, elapsed))
-          }
-      }
-    }
 }
 
 // Applies the delays in order, so a stoppage counts its minute in the schedule that the earlier
@@ -94,14 +49,16 @@ pub fn with_delays(take scenario: Scenario, delays: [Delay]) -> Scenario {
   claim if succeeds { result.vessels.keys() == old scenario.vessels.keys() }
   claim if succeeds {
     every name, planned in old scenario.vessels {
-      result.vessels.get(name) is some(vessel) and is_delayed(delays, name, planned, vessel)
+      result.vessels.get(name) is some(vessel)
+        and is_delayed(delays, name, planned, vessel)
+        and hides_no_draft(delays, name, planned, vessel)
     }
   }
 
   for done, delay in delays {
     invariant every name, planned in old scenario.vessels {
       scenario.vessels.get(name) is some(vessel)
-        and is_delayed(delays[..done], name, planned, vessel)
+        and is_right_after(delays[..done], name, planned, vessel)
     }
 
     spec before = scenario.vessels
@@ -109,7 +66,8 @@ pub fn with_delays(take scenario: Scenario, delays: [Delay]) -> Scenario {
       scenario.vessels.get(delay.vessel()) else fail DelayError.unknown_vessel(delay.vessel())
     apply(edit vessel, delay)
     prove every name, planned in old scenario.vessels {
-      scenario.vessels.get(name) is some(now) and is_delayed(delays[..done + 1], name, planned, now)
+      scenario.vessels.get(name) is some(now)
+        and is_right_after(delays[..done + 1], name, planned, now)
     } by {
       one_more_delay(delays[..done + 1], name, planned, before[name], scenario.vessels[name])
     }
@@ -125,16 +83,74 @@ fn apply(edit vessel: Vessel, delay: Delay) {
     :late(late) => if late.until.minute > vessel.earliest_arrival.minute {
       vessel.earliest_arrival = late.until
     }
-    :stoppage(stoppage) => vessel.cargo = paused(vessel, stoppage)
+    :stoppage(stoppage) => if stoppage.minutes > 0 {
+      spec planned = vessel
+      held = bounds_at(vessel.cargo, stoppage.at_minute)
+      vessel.cargo = paused(vessel, stoppage)
+      if held.low < held.high {
+        vessel.drafts =
+          allowing_for_a_kilogram(vessel.drafts) else fail DelayError.bottomless(stoppage.vessel)
+      }
+
+      prove every elapsed: Ratio {
+        if elapsed.top >= 0 {
+          draft_at(planned, progress(stoppage, elapsed)).is_at_most(draft_at(vessel, elapsed))
+        }
+      } by {
+        spec exact = value_at(planned.cargo, progress(stoppage, elapsed))
+        spec rounded = value_at(vessel.cargo, elapsed)
+        prove rounded.is_just_over(exact, rounding(planned.cargo, stoppage))
+        if held.low >= held.high {
+          curve.falls_no_faster(planned.drafts, steepest_fall(planned.drafts), 0, exact, rounded)
+        }
+      }
+    }
   }
 }
 
+// A weight that's rounded up is on the safe side only if more cargo never means less draft. So a
+// table that falls somewhere is deepened by the most that a kilogram could take off.
+fn allowing_for_a_kilogram(drafts: Curve<DraftRow>) -> Curve<DraftRow>? {
+  claim if result is some(deeper) {
+    deeper.size == drafts.size and every i, row in drafts { deeper[i].tonnes == row.tonnes }
+  }
+
+  claim if result is some(deeper) {
+    every exact: Ratio {
+      every rounded: Ratio {
+        if rounded.is_just_over(exact, 1) {
+          value_at(drafts, exact).is_at_most(value_at(deeper, rounded))
+        }
+      }
+    }
+  }
+
+  extra = Metres.units(steepest_fall(drafts))
+  if drafts.any(row => Distance.of(row.draft + extra) is none) { return none }
+  deeper: Curve<DraftRow> = drafts.map(row => DraftRow { ..row, draft: row.draft + extra })
+  prove every exact: Ratio {
+    every rounded: Ratio {
+      if rounded.is_just_over(exact, 1) {
+        value_at(drafts, exact).is_at_most(value_at(deeper, rounded))
+      }
+    }
+  } by {
+    curve.falls_no_faster(drafts, extra.units, 1, exact, rounded)
+    curve.rises_with_its_points(drafts, deeper, extra.units, rounded)
+  }
+
+  deeper
+}
+
 fn paused(vessel: Vessel, stoppage: Stoppage) -> Schedule {
+  require stoppage.minutes > 0
   claim if succeeds { is_paused(vessel.cargo, stoppage, result) }
+  claim if succeeds {
+    every load in vessel.cargo { result.any(kept => kept.tonnes == load.tonnes) }
+  }
 
   Stoppage { at_minute, minutes, .. } = stoppage
   proof curve.points_are_sorted(vessel.cargo)
-  if minutes == 0 { return vessel.cargo }
   if Minutes.of(max(at_minute, vessel.work_minutes()) + minutes) is none {
     fail DelayError.endless(stoppage.vessel)
   }
@@ -146,9 +162,13 @@ fn paused(vessel: Vessel, stoppage: Stoppage) -> Schedule {
     + [Load { minute: at_minute, tonnes }, Load { minute: at_minute + minutes, tonnes }]
     + after.map(load => Load { ..load, minute: load.minute + minutes })
 
-  prove whole(tonnes.units).is_just_over(value_at(vessel.cargo, whole(at_minute)), 1)
-  prove every load in cargo { is_close(vessel.cargo, stoppage, load) } by {
-    kept_load_is_close(vessel.cargo, stoppage, load)
+  proof kept_loads_are_close(vessel.cargo, stoppage)
+  prove is_close(vessel.cargo, stoppage, at_minute, tonnes.units)
+  prove is_close(vessel.cargo, stoppage, at_minute + minutes, tonnes.units)
+  prove every i, load in vessel.cargo {
+    if load.minute == at_minute { load.tonnes == tonnes }
+  } by {
+    curve.passes_through(vessel.cargo, i)
   }
 
   proof close_at_loads_is_enough(vessel.cargo, stoppage, cargo)

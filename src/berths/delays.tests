@@ -1,6 +1,7 @@
 import random
+import ./checker { problems_alone }
 import ./model
-import ./samples { at, calm_port, cargo_of, coaster }
+import ./samples { at, booking_of, calm_port, cargo_of, coaster, drafts_of, quay_of, tide_of }
 
 fn delayed(delays: [Delay], vessel: Vessel = coaster(earliest: 20)) -> Vessel {
   with_delays(calm_port([("A", vessel)]), delays).vessels["A"]
@@ -29,6 +30,37 @@ test "the weight during a stoppage is rounded up, whether the ship is loading or
     == cargo_of([(0, 0), (1, 333.334), (11, 333.334), (13, 1000), (16, 0)])
   expect delayed([stop(5, 10)], vessel).cargo
     == cargo_of([(0, 0), (3, 1000), (5, 333.334), (15, 333.334), (16, 0)])
+}
+
+test "rounding the weight up can't hide a grounding, where more cargo means less draft" {
+  // It stops with 333.333… t aboard, and so draws a little over 5 m as the tide falls to 5 m.
+  vessel = Vessel {
+    ..coaster(),
+    cargo: cargo_of([(0, 0), (3, 1000)]),
+    drafts: drafts_of([(0, 6), (333.334, 5), (1000, 5)]),
+  }
+
+  port = Scenario {
+    ..calm_port([]),
+    quay: quay_of([(0, 200, 5.5)]),
+    tide: tide_of([(0, 2), (4, 2), (5, 0), (6, 2), (100, 2)]),
+  }
+
+  expect problems_alone(port, delayed([stop(1, 10)], vessel), booking_of(5, 0, 13))
+    is [:too_shallow(_)]
+}
+
+test "a draft table is deepened only if it falls somewhere, and a weight was rounded" {
+  rising = Vessel { ..coaster(), cargo: cargo_of([(0, 0), (3, 1000)]) }
+  expect delayed([stop(1, 10)], rising).drafts == rising.drafts
+
+  falling = Vessel { ..rising, drafts: drafts_of([(0, 4), (500, 7), (1000, 6)]) }
+  expect delayed([stop(3, 10)], falling).drafts == falling.drafts
+  expect delayed([stop(1, 10)], falling).drafts
+    == drafts_of([(0, 4.001), (500, 7.001), (1000, 6.001)])
+
+  absurd = Vessel { ..rising, drafts: drafts_of([(0, 1_000_000), (1000, 0)]) }
+  expect delayed([stop(1, 10)], absurd) fails :bottomless("A")
 }
 
 test "a second stoppage counts the minutes of the first" {

@@ -111,7 +111,27 @@ fn stopped(vessel: Vessel, from: Int, minutes: Int) -> Vessel {
     minute += 1
   }
 
-  Vessel { ..vessel, cargo }
+  (low, high) = interpolate(planned, from) else (0, 0)
+  extra = Metres.units(if low == high { 0 } else { millimetres_per_kilogram_less(vessel) })
+  Vessel {
+    ..vessel,
+    cargo,
+    drafts: vessel.drafts.map(row => DraftRow { ..row, draft: row.draft + extra }),
+  }
+}
+
+// The most that a kilogram less could add to the draft, found by trying each millimetre.
+fn millimetres_per_kilogram_less(vessel: Vessel) -> Int {
+  var extra = 0
+  for light in vessel.drafts {
+    for heavy in vessel.drafts.filter(row => row.tonnes > light.tonnes) {
+      while heavy.draft.units + extra * (heavy.tonnes - light.tonnes).units < light.draft.units {
+        extra += 1
+      }
+    }
+  }
+
+  extra
 }
 
 // The value at x, rounded down and up, or none beyond the points.

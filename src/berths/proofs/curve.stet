@@ -133,12 +133,13 @@ proof fn line_stays_just_over(
   start: Int,
   to: Int,
   end: Int,
+  most: Int,
   x: Ratio,
 ) {
   require x0 < x1, from < to, x.is_within(from, to)
-  require whole(start).is_just_over(line_at(x0, y0, x1, y1, whole(from)), 1)
-  require whole(end).is_just_over(line_at(x0, y0, x1, y1, whole(to)), 1)
-  claim line_at(from, start, to, end, x).is_just_over(line_at(x0, y0, x1, y1, x), 1)
+  require whole(start).is_just_over(line_at(x0, y0, x1, y1, whole(from)), most)
+  require whole(end).is_just_over(line_at(x0, y0, x1, y1, whole(to)), most)
+  claim line_at(from, start, to, end, x).is_just_over(line_at(x0, y0, x1, y1, x), most)
 
   spec run = x1 - x0
   spec over_start = start * run - line_at(x0, y0, x1, y1, whole(from)).top
@@ -147,10 +148,10 @@ proof fn line_stays_just_over(
   spec behind = x.top - from * x.bottom
   mul_nonnegative(over_start, ahead)
   mul_nonnegative(over_end, behind)
-  mul_monotonic(over_start, run, ahead)
-  mul_monotonic(over_end, run, behind)
+  mul_monotonic(over_start, most * run, ahead)
+  mul_monotonic(over_end, most * run, behind)
   mul_nonnegative(over_start * ahead + over_end * behind, x.bottom)
-  mul_monotonic(over_start * ahead + over_end * behind, run * (ahead + behind), x.bottom)
+  mul_monotonic(over_start * ahead + over_end * behind, most * run * (ahead + behind), x.bottom)
 }
 
 // Where a curve is straight, a line that's just over it at both ends is just over it between them.
@@ -160,13 +161,14 @@ pub proof fn chord_stays_just_over<P: Point>(
   start: Int,
   to: Int,
   end: Int,
+  most: Int,
   x: Ratio,
 ) {
   require curve[0].x() <= from < to, x.is_within(from, to)
   require every point in curve { not (from < point.x() < to) }
-  require whole(start).is_just_over(value_at(curve, whole(from)), 1)
-  require whole(end).is_just_over(value_at(curve, whole(to)), 1)
-  claim line_at(from, start, to, end, x).is_just_over(value_at(curve, x), 1)
+  require whole(start).is_just_over(value_at(curve, whole(from)), most)
+  require whole(end).is_just_over(value_at(curve, whole(to)), most)
+  claim line_at(from, start, to, end, x).is_just_over(value_at(curve, x), most)
 
   if curve.find_where(point => from < point.x()) is some(i) {
     spec x0 = curve[i - 1].x()
@@ -183,22 +185,22 @@ pub proof fn chord_stays_just_over<P: Point>(
       value_at(curve, whole(from)),
       whole(start),
       0,
-      1,
+      most,
     )
     just_over_chains(
       line_at(x0, y0, x1, y1, whole(to)),
       value_at(curve, whole(to)),
       whole(end),
       0,
-      1,
+      most,
     )
-    line_stays_just_over(x0, y0, x1, y1, from, start, to, end, x)
+    line_stays_just_over(x0, y0, x1, y1, from, start, to, end, most, x)
     just_over_chains(
       value_at(curve, x),
       line_at(x0, y0, x1, y1, x),
       line_at(from, start, to, end, x),
       0,
-      1,
+      most,
     )
   } else {
     spec level = curve[curve.size - 1].y()
@@ -206,6 +208,135 @@ pub proof fn chord_stays_just_over<P: Point>(
     is_level_after_end(curve, whole(from))
     is_level_after_end(curve, whole(to))
     is_level_after_end(curve, x)
-    line_stays_within(from, start, to, end, from, to, level, level + 1, x)
+    line_stays_within(from, start, to, end, from, to, level, level + most, x)
   }
+}
+
+pub proof fn rises_with_its_points<P: Point>(
+  curve: Curve<P>,
+  raised: Curve<P>,
+  rise: Int,
+  x: Ratio,
+) {
+  require raised.size == curve.size
+  require every i, point in curve {
+    raised[i].x() == point.x() and raised[i].y() == point.y() + rise
+  }
+
+  claim value_at(raised, x) == value_at(curve, x).plus(rise)
+}
+
+// A value with `rate` times x added. A curve that falls no faster than that then never falls.
+spec fn tilted(value: Ratio, rate: Int, x: Ratio) -> Ratio {
+  Ratio { top: value.top * x.bottom + rate * x.top * value.bottom, bottom: value.bottom * x.bottom }
+}
+
+proof fn tilted_line_rises(x0: Int, y0: Int, x1: Int, y1: Int, rate: Int, a: Ratio, b: Ratio) {
+  require x0 < x1, y0 - y1 <= rate * (x1 - x0), a.is_at_most(b)
+  claim tilted(line_at(x0, y0, x1, y1, a), rate, a)
+    .is_at_most(tilted(line_at(x0, y0, x1, y1, b), rate, b))
+
+  spec run = x1 - x0
+  mul_nonnegative(a.bottom, b.bottom)
+  mul_nonnegative(run, a.bottom * b.bottom)
+  mul_nonnegative(y1 - y0 + rate * run, run * a.bottom * b.bottom)
+  mul_monotonic(
+    a.top * b.bottom,
+    b.top * a.bottom,
+    (y1 - y0 + rate * run) * run * a.bottom * b.bottom,
+  )
+}
+
+proof fn tilted_level_rises(y: Int, rate: Int, a: Ratio, b: Ratio) {
+  require rate >= 0, a.is_at_most(b)
+  claim tilted(whole(y), rate, a).is_at_most(tilted(whole(y), rate, b))
+
+  mul_monotonic(a.top * b.bottom, b.top * a.bottom, rate)
+}
+
+// The curve's value on the piece that ends at this point, or after the last.
+spec fn on_piece<P: Point>(curve: Curve<P>, i: Int, x: Ratio) -> Ratio {
+  if i <= 0 { return whole(curve[0].y()) }
+  if i >= curve.size { return whole(curve[curve.size - 1].y()) }
+  line_at(curve[i - 1].x(), curve[i - 1].y(), curve[i].x(), curve[i].y(), x)
+}
+
+proof fn tilted_piece_rises<P: Point>(curve: Curve<P>, rate: Int, i: Int, a: Ratio, b: Ratio) {
+  require rate >= 0, falls_at_most(curve, rate), a.is_at_most(b)
+  claim tilted(on_piece(curve, i, a), rate, a).is_at_most(tilted(on_piece(curve, i, b), rate, b))
+
+  if i <= 0 {
+    tilted_level_rises(curve[0].y(), rate, a, b)
+  } else if i >= curve.size {
+    tilted_level_rises(curve[curve.size - 1].y(), rate, a, b)
+  } else {
+    tilted_line_rises(curve[i - 1].x(), curve[i - 1].y(), curve[i].x(), curve[i].y(), rate, a, b)
+  }
+}
+
+proof fn tilted_pieces_rise<P: Point>(
+  curve: Curve<P>,
+  rate: Int,
+  i: Int,
+  a: Ratio,
+  j: Int,
+  b: Ratio,
+) {
+  require rate >= 0, falls_at_most(curve, rate), 0 <= i <= j <= curve.size
+  require if i == j {
+    a.is_at_most(b)
+  } else {
+    a.is_at_most(whole(curve[i].x())) and whole(curve[j - 1].x()).is_at_most(b)
+  }
+
+  decreases j - i
+  claim tilted(on_piece(curve, i, a), rate, a).is_at_most(tilted(on_piece(curve, j, b), rate, b))
+
+  if i == j {
+    tilted_piece_rises(curve, rate, i, a, b)
+  } else {
+    spec corner = whole(curve[i].x())
+    spec before = tilted(on_piece(curve, i, corner), rate, corner)
+    spec after = tilted(on_piece(curve, i + 1, corner), rate, corner)
+    tilted_piece_rises(curve, rate, i, a, corner)
+    tilted_pieces_rise(curve, rate, i + 1, corner, j, b)
+    prove before.is_at_most(after)
+    at_most_chains(tilted(on_piece(curve, i, a), rate, a), before, after)
+    at_most_chains(
+      tilted(on_piece(curve, i, a), rate, a),
+      after,
+      tilted(on_piece(curve, j, b), rate, b),
+    )
+  }
+}
+
+proof fn untilt(at_a: Ratio, at_b: Ratio, rate: Int, most: Int, a: Ratio, b: Ratio) {
+  require rate >= 0,
+    b.is_at_most(a.plus(most)),
+    tilted(at_a, rate, a).is_at_most(tilted(at_b, rate, b))
+  claim at_a.is_at_most(at_b.plus(rate * most))
+
+  mul_nonnegative(at_a.bottom, at_b.bottom)
+  mul_nonnegative(rate, at_a.bottom * at_b.bottom)
+  mul_monotonic(b.top * a.bottom, a.plus(most).top * b.bottom, rate * at_a.bottom * at_b.bottom)
+  mul_monotonic(1, a.bottom, b.bottom)
+  if not at_a.is_at_most(at_b.plus(rate * most)) {
+    mul_monotonic(
+      at_b.plus(rate * most).top * at_a.bottom + 1,
+      at_a.top * at_b.bottom,
+      a.bottom * b.bottom,
+    )
+  }
+}
+
+pub proof fn falls_no_faster<P: Point>(curve: Curve<P>, rate: Int, most: Int, a: Ratio, b: Ratio) {
+  require rate >= 0, falls_at_most(curve, rate), b.is_just_over(a, most)
+  claim value_at(curve, a).is_at_most(value_at(curve, b).plus(rate * most))
+
+  spec i = curve.find_where(point => a.top < point.x() * a.bottom) else curve.size
+  spec j = curve.find_where(point => b.top < point.x() * b.bottom) else curve.size
+  if j < i { at_most_chains(whole(curve[j].x()), a, b) }
+  prove value_at(curve, a) == on_piece(curve, i, a) and value_at(curve, b) == on_piece(curve, j, b)
+  tilted_pieces_rise(curve, rate, i, a, j, b)
+  untilt(value_at(curve, a), value_at(curve, b), rate, most, a, b)
 }

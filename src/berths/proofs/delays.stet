@@ -1,10 +1,19 @@
 part of delays
 
+// The most that's added to the exact weight, in kilograms.
+spec fn rounding(planned: Schedule, stoppage: Stoppage) -> Int {
+  claim 0 <= result <= 1
+
+  exact = value_at(planned, whole(stoppage.at_minute))
+  if stoppage.minutes > 0 and exact.down() < exact.up() { 1 } else { 0 }
+}
+
 spec fn is_paused(planned: Schedule, stoppage: Stoppage, cargo: Schedule) -> Bool {
   opaque
   every elapsed: Ratio {
     if elapsed.top >= 0 {
-      value_at(cargo, elapsed).is_just_over(value_at(planned, progress(stoppage, elapsed)), 1)
+      value_at(cargo, elapsed)
+          .is_just_over(value_at(planned, progress(stoppage, elapsed)), rounding(planned, stoppage))
         and if whole(cargo[cargo.size - 1].minute).is_at_most(elapsed) {
           whole(planned[planned.size - 1].minute).is_at_most(progress(stoppage, elapsed))
         }
@@ -16,9 +25,19 @@ spec fn is_applied(delay: Delay, before: Vessel, after: Vessel) -> Bool {
   match delay {
     :late(late) => after == Vessel { ..before, earliest_arrival: after.earliest_arrival }
       and after.earliest_arrival.minute == max(before.earliest_arrival.minute, late.until.minute)
-    :stoppage(stoppage) => after == Vessel { ..before, cargo: after.cargo }
+    :stoppage(stoppage) => after == Vessel { ..before, cargo: after.cargo, drafts: after.drafts }
       and is_paused(before.cargo, stoppage, after.cargo)
+      and keeps_weights(before, after)
+      and every elapsed: Ratio {
+        if elapsed.top >= 0 {
+          draft_at(before, progress(stoppage, elapsed)).is_at_most(draft_at(after, elapsed))
+        }
+      }
   }
+}
+
+spec fn is_right_after(delays: [Delay], name: Text, planned: Vessel, vessel: Vessel) -> Bool {
+  is_delayed(delays, name, planned, vessel) and hides_no_draft(delays, name, planned, vessel)
 }
 
 proof fn one_more_delay(
@@ -28,14 +47,14 @@ proof fn one_more_delay(
   before: Vessel,
   after: Vessel,
 ) {
-  require delays.size > 0, is_delayed(delays[..delays.size - 1], name, planned, before)
+  require delays.size > 0, is_right_after(delays[..delays.size - 1], name, planned, before)
   require if delays[delays.size - 1].vessel() == name {
     is_applied(delays[delays.size - 1], before, after)
   } else {
     after == before
   }
 
-  claim is_delayed(delays, name, planned, after)
+  claim is_right_after(delays, name, planned, after)
 
   spec earlier = delays[..delays.size - 1]
   spec count = earlier.count(delay => delay is :stoppage(stoppage) and stoppage.vessel == name)
@@ -53,16 +72,41 @@ proof fn one_more_delay(
         value_at(before.cargo, worked),
         value_at(after.cargo, elapsed),
         count,
-        1,
+        rounding(before.cargo, stoppage),
+      )
+      spec exact = value_at(planned.cargo, progress_after(earlier, name, worked))
+      curve.at_most_chains(
+        value_at(after.cargo, elapsed),
+        exact.plus(count + rounding(before.cargo, stoppage)),
+        exact.plus(count + 1),
+      )
+    }
+
+    prove every elapsed: Ratio {
+      if elapsed.top >= 0 {
+        draft_at(planned, progress_after(delays, name, elapsed))
+          .is_at_most(draft_at(after, elapsed))
+      }
+    } by {
+      spec worked = progress(stoppage, elapsed)
+      prove worked.top >= 0
+      curve.at_most_chains(
+        draft_at(planned, progress_after(earlier, name, worked)),
+        draft_at(before, worked),
+        draft_at(after, elapsed),
       )
     }
   }
 }
 
-proof fn kept_load_is_close(planned: Schedule, stoppage: Stoppage, load: Load) {
-  claim every turn in planned {
-    if turn.tonnes == load.tonnes and progress(stoppage, whole(load.minute)) == whole(turn.minute) {
-      is_close(planned, stoppage, load)
+proof fn kept_loads_are_close(planned: Schedule, stoppage: Stoppage) {
+  claim every load in planned {
+    if load.minute < stoppage.at_minute { is_close(planned, stoppage, load.minute, load.y()) }
+  }
+
+  claim every load in planned {
+    if load.minute > stoppage.at_minute {
+      is_close(planned, stoppage, load.minute + stoppage.minutes, load.y())
     }
   }
 
@@ -75,7 +119,7 @@ proof fn kept_load_is_close(planned: Schedule, stoppage: Stoppage, load: Load) {
 
 proof fn close_at_loads_is_enough(planned: Schedule, stoppage: Stoppage, cargo: Schedule) {
   require stoppage.minutes > 0, has_every_turn(planned, stoppage, cargo)
-  require every load in cargo { is_close(planned, stoppage, load) }
+  require every load in cargo { is_close(planned, stoppage, load.minute, load.y()) }
   claim is_paused(planned, stoppage, cargo)
 
   curve.points_are_sorted(cargo)
@@ -84,7 +128,8 @@ proof fn close_at_loads_is_enough(planned: Schedule, stoppage: Stoppage, cargo: 
   prove end >= planned[planned.size - 1].minute + stoppage.minutes
   prove every elapsed: Ratio {
     if elapsed.top >= 0 {
-      value_at(cargo, elapsed).is_just_over(value_at(planned, progress(stoppage, elapsed)), 1)
+      value_at(cargo, elapsed)
+        .is_just_over(value_at(planned, progress(stoppage, elapsed)), rounding(planned, stoppage))
     }
   } by {
     close_between_loads(planned, stoppage, cargo, elapsed)
@@ -101,8 +146,10 @@ proof fn close_at_loads_is_enough(planned: Schedule, stoppage: Stoppage, cargo: 
   }
 }
 
-spec fn is_close(planned: Schedule, stoppage: Stoppage, load: Load) -> Bool {
-  whole(load.y()).is_just_over(value_at(planned, progress(stoppage, whole(load.minute))), 1)
+spec fn is_close(planned: Schedule, stoppage: Stoppage, minute: Int, kilograms: Int) -> Bool {
+  opaque
+  whole(kilograms)
+    .is_just_over(value_at(planned, progress(stoppage, whole(minute))), rounding(planned, stoppage))
 }
 
 // The new schedule has an entry wherever the work changes its pace.
@@ -124,8 +171,9 @@ proof fn close_between_loads(
   elapsed: Ratio,
 ) {
   require elapsed.top >= 0, stoppage.minutes > 0, has_every_turn(planned, stoppage, cargo)
-  require every load in cargo { is_close(planned, stoppage, load) }
-  claim value_at(cargo, elapsed).is_just_over(value_at(planned, progress(stoppage, elapsed)), 1)
+  require every load in cargo { is_close(planned, stoppage, load.minute, load.y()) }
+  claim value_at(cargo, elapsed)
+    .is_just_over(value_at(planned, progress(stoppage, elapsed)), rounding(planned, stoppage))
 
   spec stop = stoppage.at_minute
   spec shift = stoppage.minutes
@@ -134,13 +182,22 @@ proof fn close_between_loads(
     spec left = cargo[next - 1]
     spec right = cargo[next]
     prove every load in cargo { not (left.minute < load.minute < right.minute) }
-    prove is_close(planned, stoppage, left) and is_close(planned, stoppage, right)
+    prove is_close(planned, stoppage, left.minute, left.y())
+      and is_close(planned, stoppage, right.minute, right.y())
     prove elapsed.is_within(left.x(), right.x())
     prove value_at(cargo, elapsed)
       == curve.line_at(left.x(), left.y(), right.x(), right.y(), elapsed)
     if right.minute <= stop {
       mul_monotonic(right.minute, stop, elapsed.bottom)
-      curve.chord_stays_just_over(planned, left.x(), left.y(), right.x(), right.y(), elapsed)
+      curve.chord_stays_just_over(
+        planned,
+        left.x(),
+        left.y(),
+        right.x(),
+        right.y(),
+        rounding(planned, stoppage),
+        elapsed,
+      )
     } else if left.minute >= stop + shift {
       mul_monotonic(stop + shift, left.minute, elapsed.bottom)
       mul_monotonic(stop + 1, stop + shift, elapsed.bottom)
@@ -150,6 +207,7 @@ proof fn close_between_loads(
         left.y(),
         right.x() - shift,
         right.y(),
+        rounding(planned, stoppage),
         elapsed.plus(-shift),
       )
     } else {
@@ -171,11 +229,15 @@ proof fn close_between_loads(
         elapsed,
       )
       curve.at_most_chains(held, whole(low), value_at(cargo, elapsed))
-      curve.at_most_chains(value_at(cargo, elapsed), whole(high), held.plus(1))
+      curve.at_most_chains(
+        value_at(cargo, elapsed),
+        whole(high),
+        held.plus(rounding(planned, stoppage)),
+      )
     }
   } else {
     spec last = cargo[cargo.size - 1]
-    prove is_close(planned, stoppage, last)
+    prove is_close(planned, stoppage, last.minute, last.y())
     prove last.minute >= stop + shift
     prove last.minute >= planned[planned.size - 1].minute + shift
     mul_monotonic(stop + shift, last.minute, elapsed.bottom)
