@@ -4,12 +4,12 @@
 import random { Rng }
 import ./delays { Delay, Late, Stoppage }
 import ./plan { Booking, Refusal }
-import ./samples { at, booking_of }
+import ./samples { at, booking_of, quay_of, tide_of }
 import ./scenario { DraftRow, Load, Prediction, Scenario, Section, Vessel }
-import ./units { Metres, Tonnes }
+import ./units { Height, Metres, Minutes, Tonnes }
 
 const last_mark = 20
-const last_minute = 90
+pub const last_minute = 90
 
 pub fn random_port(edit rng: Rng) -> Scenario {
   var quay = List<Section>(), mark = rng.below(3)
@@ -27,6 +27,24 @@ pub fn random_port(edit rng: Rng) -> Scenario {
 
   vessels = Map.of_pairs(List.filled_by(rng.below(8), i => ("ship {i}", random_vessel(edit rng))))
   Scenario { quay, tide, margin: Metres.units(rng.below(500)), vessels }
+}
+
+// A short quay, with more ships than it can serve, some of which need a high tide.
+pub fn busy_port(edit rng: Rng) -> Scenario {
+  Scenario {
+    quay: quay_of([(0, 3, Metres(3 + rng.below(2))), (3, Metres(4 + rng.below(4)), 4)]),
+    tide: tide_of(
+      List.filled_by(5 + rng.below(3), i => (Minutes(10 * i), Height(Metres(rng.below(4)))))
+    ),
+    margin: 0.5,
+    vessels: Map.of_pairs(
+      List.filled_by(4 + rng.below(5), i => ("ship {i}", small_vessel(edit rng)))
+    ),
+  }
+}
+
+pub fn small_vessel(edit rng: Rng) -> Vessel {
+  Vessel { ..random_vessel(edit rng), length: Metres(2 + rng.below(2)), bow_clearance: 0 }
 }
 
 fn random_vessel(edit rng: Rng) -> Vessel {
@@ -148,7 +166,7 @@ fn interpolate(points: [(Int, Int)], x: Int) -> (Int, Int)? {
   none
 }
 
-fn work_of(vessel: Vessel) -> Int {
+pub fn work_of(vessel: Vessel) -> Int {
   vessel.cargo.map(load => load.minute).max() else panic("empty")
 }
 

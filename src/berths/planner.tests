@@ -102,6 +102,14 @@ test "a ship that has lost its berth goes before one that had none, and neither 
   expect plan.bookings["B"] == third and plan.bookings["A"] == last
 }
 
+test "of two bookings that clash, the earlier stands, or in a tie the first listed" {
+  port = falling_tide([("A", coaster()), ("B", coaster())])
+  expect replan(port, plan_of([("A", booking_of(5, 250, 350)), ("B", third)]), at(150))
+    == plan_of([("B", third), ("A", last)])
+  expect replan(port, plan_of([("B", third), ("A", third)]), at(150))
+    == plan_of([("B", third), ("A", last)])
+}
+
 test "a ship alongside that would now ground is reported, and isn't moved" {
   port = with_delays(falling_tide([("deep", deep(0))]), [stopped("deep", 60)])
   expect replan(port, plan_of([("deep", first)]), at(50)) fails UnsafeAlongside {

@@ -1,0 +1,154 @@
+// Days in the life of a port: delays and new ships keep coming, and each plan is made from the
+// last.
+
+import random { Rng }
+import ./delays { Delay, with_delays }
+import ./model
+import ./plan { Booking, Plan }
+import ./planner { UnsafeAlongside, make_plan, replan }
+import ./samples { at }
+import ./scenario { Scenario }
+import ./search { find_berth }
+import ./space { Footprint }
+import ./units { Minutes }
+
+// One call of `replan` that succeeded. The port is the one that the model's delays leave.
+data Round { port: Scenario, previous: Plan, now: Minutes, plan: Plan }
+
+// Starts from the planner's plan or from a careless one, and replans until a ship is in trouble.
+fn rounds(edit rng: Rng) -> List<Round> {
+  var port = model.busy_port(edit rng), delays = List<Delay>(), now = 0, played = List<Round>()
+  var previous = if rng.chance(0.5) { make_plan(port) } else { careless_plan(edit rng, port) }
+  for round in 0..4 {
+    delays += model.random_delays(edit rng, port)
+      .filter(delay => has_not_come(previous, delay, now) or rng.chance(0.3))
+    for i in 0..rng.below(3) {
+      port.vessels["new {round}.{i}"] = model.small_vessel(edit rng)
+    }
+
+    delayed = model.delayed(port, delays)
+    if not model.allows_all(delayed, arrived(delayed, previous, now)) {
+      expect replan(with_delays(port, delays), previous, at(now)) fails UnsafeAlongside { .. }
+      break
+    }
+
+    plan = replan(with_delays(port, delays), previous, at(now))
+    played.push(Round { port: delayed, previous, now, plan })
+    previous = plan
+    now += rng.below(8)
+  }
+
+  played
+}
+
+fn has_not_come(plan: Plan, delay: Delay, now: Minutes) -> Bool {
+  plan.bookings.get(delay.vessel()) is not some(booking) or booking.arrival.minute > now
+}
+
+// Each booking is safe by itself, but they're made without regard to each other, and in no order.
+fn careless_plan(edit rng: Rng, port: Scenario) -> Plan {
+  var plan = Plan { bookings: Map() }
+  for name, vessel in port.vessels {
+    if model.earliest_berth(port, vessel, Map(), 1 + rng.below(30)) is some(booking) {
+      plan.bookings[name] = Booking {
+        ..booking,
+        departure: at(booking.departure.minute + rng.below(2)),
+      }
+    }
+  }
+
+  plan
+}
+
+fn arrived(port: Scenario, previous: Plan, now: Minutes) -> Map<Text, Booking> {
+  var found = Map<Text, Booking>()
+  for name, was in previous.bookings {
+    vessel = port.vessels[name]
+    if vessel.earliest_arrival.minute <= was.arrival.minute <= now {
+      done = was.arrival.minute + model.work_of(vessel)
+      found[name] = Booking { ..was, departure: at(max(done, was.departure.minute)) }
+    }
+  }
+
+  found
+}
+
+// The ships that have arrived, and then each booking that's safe among those that come before it.
+fn Round.standing(self) -> Map<Text, Booking> {
+  var standing = arrived(@port, @previous, @now)
+  for minute in 0..=model.last_minute {
+    for name, was in @previous.bookings {
+      if was.arrival.minute == minute
+          and not standing.has(name)
+          and model.allows(@port, @port.vessels[name], was, standing) {
+        standing[name] = was
+      }
+    }
+  }
+
+  standing
+}
+
+// The bookings if no standing one is moved, or none if that leaves out a displaced or a new ship.
+fn Round.without_moving(self) -> Map<Text, Booking>? {
+  var bookings = @standing()
+  by_arrival = @previous.bookings.keys().sorted_by(name => @previous.bookings[name].arrival.minute)
+  displaced = by_arrival.filter(name => not bookings.has(name))
+  added = @port.vessels.keys()
+    .filter(name => not @previous.bookings.has(name) and not @previous.refused.has(name))
+  for group in [displaced, added] {
+    for name in group.sorted_by(name => @port.vessels[name].earliest_arrival.minute) {
+      vessel = @port.vessels[name]
+      taken = bookings.map((other, booking) => Footprint(@port.vessels[other], booking))
+      if find_berth(@port, vessel, taken, @now) is some(booking) {
+        bookings[name] = booking
+      } else if model.refusal(@port, vessel, bookings, @now) == :no_room {
+        return none
+      }
+    }
+  }
+
+  bookings
+}
+
+fn each_round(seed: u64, check: fn(Round)) {
+  var rng = random.new(seed)
+  for _ in 0..3 {
+    for round in rounds(edit rng) { check(round) }
+  }
+}
+
+test "each plan is safe, leaves the past alone, and refuses only for a true reason" (seed: u64) {
+  each_round(seed, round => {
+    Round { port, previous, now, plan } = round
+    alongside = arrived(port, previous, now)
+    expect model.allows_all(port, plan.bookings)
+    expect alongside.all((name, booking) => plan.bookings.get(name) == booking)
+    expect plan.bookings.all(
+      (name, booking) => alongside.has(name) or booking.arrival.minute >= now
+    )
+    expect plan.refused.keys().sorted()
+      == port.vessels.keys().filter(name => not plan.bookings.has(name)).sorted()
+    for name, refusal in plan.refused {
+      expect refusal == model.refusal(port, port.vessels[name], plan.bookings, now)
+    }
+  })
+}
+
+test "a safe booking is never lost, and only moves if a ship would otherwise be refused" (
+  seed: u64,
+) {
+  each_round(seed, round => {
+    expect round.standing().all((name, _) => round.plan.bookings.has(name))
+    if round.without_moving() is some(bookings) {
+      expect bookings.all((name, booking) => round.plan.bookings.get(name) == booking)
+    }
+  })
+}
+
+test "with no further delay, replanning a new plan changes no booking" (seed: u64) {
+  each_round(seed, round => {
+    expect replan(round.port, round.plan, at(round.now)) == round.plan
+    expect replan(round.port, round.plan, at(round.now + 5)).bookings == round.plan.bookings
+  })
+}
