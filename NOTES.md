@@ -36,8 +36,8 @@
 - A ship that has left stays in the plan, and needs its tide data, until it's taken out of the
   scenario. A ship that's taken out loses its booking, but replanning fails if it's still alongside.
 - A replan keeps each other booking that's still safe, and of two that clash, the earlier. It moves a
-  safe one only for a delayed, displaced or new ship that would otherwise be refused. A ship that was
-  refused before only gets room that's free.
+  safe one only for a delayed, displaced or new ship that would otherwise be refused. A ship that had a
+  booking never loses it to one that had none, and one that was refused before only gets room that's free.
 - Stoppages apply in order, each to the schedule that the earlier ones left. The weight during one is
   rounded up to a kilogram. If that changes it, and the ship's draft table falls anywhere as the
   weight rises, the table is deepened by its steepest fall per kilogram: 1 mm for a real ship.

@@ -46,11 +46,17 @@ pub fn replan(scenario: Scenario, previous: Plan, now: Time) -> Plan fails Unsaf
     if not board.keep(scenario, name, booking) { displaced.push(name) }
   }
 
+  // Room is made for these before any new ship is placed, or it could take the room that's needed.
+  left_over = board.place_all(scenario, by_earliest_arrival(scenario, displaced))
+  var refused = board.make_room(scenario, left_over)
+
   unbooked = by_earliest_arrival(scenario, scenario.vessels.keys())
     .filter(name => not previous.bookings.has(name))
   added = unbooked.filter(name => not previous.refused.has(name))
-  left_over = board.place_all(scenario, by_earliest_arrival(scenario, displaced) + added)
-  var refused = board.make_room(scenario, left_over)
+  if not added.is_empty() {
+    for name, refusal in board.place_all(scenario, added) { refused[name] = refusal }
+    refused = board.make_room(scenario, refused)
+  }
 
   // No booking is moved for a ship that was already refused, or plans would change with no delay.
   retried = unbooked.filter(name => previous.refused.has(name))

@@ -146,6 +146,24 @@ test "a booking is moved for a new ship that needs its tide, but not for one alr
   expect replan(port, with_refusal, at(0)) == plan_of([("deep", first), ("A", second)])
 }
 
+test "a new ship doesn't take the room that's needed to let a delayed one back in" {
+  // There's time for two of the three, and A has to move if the deep one is to have its tide.
+  port = Scenario {
+    ..falling_tide([("new", coaster()), ("A", coaster()), ("deep", deep(0))]),
+    tide: tide_of([(0, 3), (150, 3), (151, 0), (303, 0)]),
+  }
+
+  expect replan(
+    with_delays(port, [late("deep", 10)]),
+    plan_of([("deep", first), ("A", second)]),
+    at(5),
+  )
+    == Plan {
+      bookings: Map.of_pairs([("deep", booking_of(5, 10, 110)), ("A", booking_of(5, 111, 211))]),
+      refused: Map.of_pairs([("new", :no_room)]),
+    }
+}
+
 test "with no delay, replanning changes no booking" (seed: u64) {
   var rng = random.new(seed)
   port = model.random_port(edit rng)

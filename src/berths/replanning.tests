@@ -152,3 +152,13 @@ test "with no further delay, replanning a new plan changes no booking" (seed: u6
     expect replan(round.port, round.plan, at(round.now + 5)).bookings == round.plan.bookings
   })
 }
+
+test "a ship that had a booking never loses it to one that had none" (seed: u64) {
+  each_round(seed, round => {
+    var without_them = copy round.port
+    without_them.vessels.retain((name, _) => round.previous.bookings.has(name))
+    for name, _ in replan(without_them, round.previous, at(round.now)).bookings {
+      expect round.plan.bookings.has(name)
+    }
+  })
+}
