@@ -78,7 +78,8 @@ fn Board.make_room_for(edit self, scenario: Scenario, name: Text) -> Bool {
     if not trial.place(scenario, other) { return false }
   }
 
-  self = trial
+  // A move that was made for another ship may have opened a berth, and then nobody need move.
+  if not @place(scenario, name) { self = trial }
   true
 }
 

@@ -1,7 +1,7 @@
 import random
 import ./delays { Delay, Late, Stoppage, with_delays }
 import ./model
-import ./samples { at, booking_of, calm_port, coaster, drafts_of, quay_of, tide_of }
+import ./samples { at, booking_of, calm_port, cargo_of, coaster, drafts_of, quay_of, tide_of }
 import ./scenario { Vessel }
 
 expect make_plan(calm_port([])) == Plan { bookings: Map() }
@@ -162,6 +162,33 @@ test "a new ship doesn't take the room that's needed to let a delayed one back i
       bookings: Map.of_pairs([("deep", booking_of(5, 10, 110)), ("A", booking_of(5, 111, 211))]),
       refused: Map.of_pairs([("new", :no_room)]),
     }
+}
+
+test "no booking is moved for a ship that can have a berth which another move has opened" {
+  // Only the first 400 minutes have water for a deep ship, and only the last 250 for the deepest.
+  port = Scenario {
+    ..falling_tide([
+      ("A", coaster()),
+      ("B", coaster()),
+      ("slow", Vessel { ..coaster(), cargo: cargo_of([(0, 0), (400, 1000)]) }),
+      ("deepest", Vessel { ..coaster(), drafts: drafts_of([(0, 11), (1000, 11)]) }),
+      ("deep", deep(0)),
+    ]),
+    tide: tide_of([(0, 3), (149, 3), (150, 5), (400, 5), (401, 0), (2000, 0)]),
+  }
+
+  previous = plan_of([
+    ("A", booking_of(5, 1, 101)),
+    ("slow", booking_of(5, 102, 502)),
+    ("B", booking_of(5, 503, 603)),
+  ])
+  expect replan(port, previous, at(0)) == plan_of([
+    ("A", booking_of(5, 1, 101)),
+    ("deepest", booking_of(5, 150, 250)),
+    ("deep", booking_of(5, 251, 351)),
+    ("B", booking_of(5, 503, 603)),
+    ("slow", booking_of(5, 604, 1004)),
+  ])
 }
 
 test "with no delay, replanning changes no booking" (seed: u64) {
