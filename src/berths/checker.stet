@@ -1,5 +1,6 @@
 // Checks a plan against a scenario, and says all that's wrong with it.
 
+import ./allowed { clears_bottom, is_allowed, is_allowed_alone }
 import ./curve { covers }
 import ./plan { Booking, Plan }
 import ./safety { is_safe, is_safe_alone, stays_afloat }
@@ -45,11 +46,18 @@ pub Finding is Shown {
   }
 }
 
-// Returns nothing only if the plan is safe, and books or refuses every vessel.
+// Returns nothing only if the plan is safe, and books or refuses every vessel. It finds no fault
+// with such a plan if each booking is allowed.
 pub fn check_plan(scenario: Scenario, plan: Plan) -> List<Finding> {
   claim if result.is_empty() { is_safe(scenario, plan.bookings) }
   claim if result.is_empty() {
     every name, _ in scenario.vessels { plan.bookings.has(name) != plan.refused.has(name) }
+  }
+
+  claim if is_allowed(scenario, plan.bookings)
+      and (every name, _ in scenario.vessels { plan.bookings.has(name) != plan.refused.has(name) })
+      and every name, _ in plan.refused { scenario.vessels.has(name) } {
+    result.is_empty()
   }
 
   check_bookings(scenario, plan.bookings) + check_names(scenario, plan)
@@ -58,6 +66,7 @@ pub fn check_plan(scenario: Scenario, plan: Plan) -> List<Finding> {
 // Checks just these bookings, which may be a part of a plan.
 pub fn check_bookings(scenario: Scenario, bookings: Map<Text, Booking>) -> List<Finding> {
   claim if result.is_empty() { is_safe(scenario, bookings) }
+  claim if is_allowed(scenario, bookings) { result.is_empty() }
 
   var findings = List<Finding>(), earlier = List<(Text, Footprint)>()
   for name, booking in bookings {
@@ -71,6 +80,13 @@ pub fn check_bookings(scenario: Scenario, bookings: Map<Text, Booking>) -> List<
     }
 
     invariant if findings.is_empty() { are_clear(earlier) }
+    invariant if is_allowed(scenario, bookings) { findings.is_empty() }
+    invariant every ship in earlier {
+      not _rest.has(ship.0)
+        and bookings.has(ship.0)
+        and scenario.vessels.has(ship.0)
+        and ship.1 == Footprint(scenario.vessels[ship.0], bookings[ship.0])
+    }
 
     vessel = scenario.vessels.get(name) else {
       findings.push(Finding { vessel: name, problem: :unknown_vessel })
@@ -78,6 +94,12 @@ pub fn check_bookings(scenario: Scenario, bookings: Map<Text, Booking>) -> List<
     }
 
     footprint = Footprint(vessel, booking)
+    prove every ship in earlier {
+      if is_allowed(scenario, bookings) { not footprint.overlaps(ship.1) }
+    } by {
+      safety.apart_unless_overlapping(vessel, booking, scenario.vessels[ship.0], bookings[ship.0])
+    }
+
     problems = problems_alone(scenario, vessel, booking) + overlaps_with(earlier, footprint)
     findings += problems.map(problem => Finding { vessel: name, problem })
     earlier.push((name, footprint))
@@ -119,6 +141,7 @@ fn check_names(scenario: Scenario, plan: Plan) -> List<Finding> {
 // Returns what would be wrong with a booking even if no other ship were there.
 pub fn problems_alone(scenario: Scenario, vessel: Vessel, booking: Booking) -> List<Problem> {
   claim if result.is_empty() { is_safe_alone(scenario, vessel, booking) }
+  claim result.is_empty() == is_allowed_alone(scenario, vessel, booking)
 
   var problems = List<Problem>()
   footprint = Footprint(vessel, booking)
@@ -150,6 +173,10 @@ fn shortfall(scenario: Scenario, vessel: Vessel, booking: Booking) -> Shortfall?
   claim if result is none
       and covers(scenario.tide, booking.arrival.minute, booking.departure.minute) {
     stays_afloat(scenario, vessel, booking)
+  }
+
+  claim if covers(scenario.tide, booking.arrival.minute, booking.departure.minute) {
+    (result is none) == clears_bottom(scenario, vessel, booking)
   }
 
   arrival = booking.arrival.minute

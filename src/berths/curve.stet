@@ -31,8 +31,15 @@ pub spec fn Ratio.is_within(self, low: Int, high: Int) -> Bool {
 
 pub spec fn Ratio.plus(self, n: Int) -> Ratio { Ratio { top: @top + n * @bottom, bottom: @bottom } }
 
-pub spec fn Ratio.down(self) -> Int { @top.floor_div(@bottom) }
-pub spec fn Ratio.up(self) -> Int { @top.ceil_div(@bottom) }
+pub spec fn Ratio.down(self) -> Int {
+  opaque
+  @top.floor_div(@bottom)
+}
+
+pub spec fn Ratio.up(self) -> Int {
+  opaque
+  @top.ceil_div(@bottom)
+}
 
 pub spec fn Ratio.is_at_most(self, other: Ratio) -> Bool {
   @top * other.bottom <= other.top * @bottom
@@ -104,11 +111,22 @@ pub fn bounds_over<P: Point>(curve: Curve<P>, from: Int, to: Int) -> Bounds {
     if x.is_within(from, to) { value_at(curve, x).is_within(result.low, result.high) }
   }
 
+  claim every x in from..=to {
+    result.low <= value_at(curve, whole(x)).down() and value_at(curve, whole(x)).up() <= result.high
+  }
+
+  claim any x in from..=to { value_at(curve, whole(x)).down() == result.low }
+  claim any x in from..=to { value_at(curve, whole(x)).up() == result.high }
+
   start = bounds_at(curve, from)
   end = bounds_at(curve, to)
   var low = min(start.low, end.low), high = max(start.high, end.high)
   first = count_up_to(curve, from)
   for i in first..count_up_to(curve, to) {
+    invariant any x in from..=to { value_at(curve, whole(x)).down() == low }
+    invariant any x in from..=to { value_at(curve, whole(x)).up() == high }
+
+    proof rounds_to_point(curve, i)
     low = min(low, curve[i].y())
     high = max(high, curve[i].y())
   }
@@ -117,6 +135,12 @@ pub fn bounds_over<P: Point>(curve: Curve<P>, from: Int, to: Int) -> Bounds {
     if x.is_within(from, to) { value_at(curve, x).is_within(low, high) }
   } by {
     extremes_are_at_ends_or_points(curve, from, to, low, high, x)
+  }
+
+  prove every x in from..=to {
+    low <= value_at(curve, whole(x)).down() and value_at(curve, whole(x)).up() <= high
+  } by {
+    rounds_within(value_at(curve, whole(x)), low, high)
   }
 
   Bounds { low, high }

@@ -168,7 +168,7 @@ fn paused(vessel: Vessel, stoppage: Stoppage) -> Schedule {
   prove every i, load in vessel.cargo {
     if load.minute == at_minute { load.tonnes == tonnes }
   } by {
-    curve.passes_through(vessel.cargo, i)
+    curve.rounds_to_point(vessel.cargo, i)
   }
 
   proof close_at_loads_is_enough(vessel.cargo, stoppage, cargo)

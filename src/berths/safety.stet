@@ -3,6 +3,7 @@
 import ./curve { Ratio }
 import ./plan { Booking }
 import ./scenario { Scenario, Vessel }
+import ./space { Footprint }
 import ./units { Metres, Minutes }
 import ./water { has_water }
 
@@ -72,6 +73,23 @@ pub spec fn are_apart(
     every mark: Metres {
       not (takes(vessel, booking, minute, mark) and takes(other_vessel, other, minute, mark))
     }
+  }
+}
+
+// The code compares footprints, which comes to the same.
+pub proof fn apart_unless_overlapping(
+  vessel: Vessel,
+  booking: Booking,
+  other_vessel: Vessel,
+  other: Booking,
+) {
+  claim are_apart(vessel, booking, other_vessel, other)
+    == not Footprint(vessel, booking).overlaps(Footprint(other_vessel, other))
+
+  spec minute = max(booking.arrival.minute, other.arrival.minute)
+  spec mark = max(Footprint(vessel, booking).from, Footprint(other_vessel, other).from)
+  prove if Footprint(vessel, booking).overlaps(Footprint(other_vessel, other)) {
+    takes(vessel, booking, minute, mark) and takes(other_vessel, other, minute, mark)
   }
 }
 

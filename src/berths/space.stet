@@ -30,6 +30,12 @@ pub fn least_depth(quay: Quay, from: Metres, to: Metres) -> Height? {
     if section.from < to and from < section.to { result is some(depth) and depth <= section.depth }
   }
 
+  claim if from < to and result is some(depth) {
+    any section in quay {
+      section.from < to and from < section.to and section.depth == depth
+    }
+  }
+
   prove every j in 0..quay.size {
     every i in 0..j { quay[i].to <= quay[j].from }
   }

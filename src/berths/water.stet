@@ -1,5 +1,6 @@
 // Whether a ship stays afloat, as the tide moves and its cargo changes.
 
+import ./allowed { clears, depth_in_minute, draft_in_minute }
 import ./curve { Ratio, bounds_at, bounds_over, covers, first_reaching, value_at }
 import ./scenario { Scenario, Vessel }
 import ./units { Height, Metres, Minutes }
@@ -28,6 +29,9 @@ pub fn deepest_draft(vessel: Vessel, from: Int, to: Int) -> Height {
     }
   }
 
+  claim every elapsed in from..to { draft_in_minute(vessel, elapsed) <= result.units }
+  claim if to == from + 1 { result.units == draft_in_minute(vessel, from) }
+
   weight = bounds_over(vessel.cargo, from, to)
   Metres.units(bounds_over(vessel.drafts, weight.low, weight.high).high)
 }
@@ -47,6 +51,14 @@ pub fn depth_needed(
         has_water(scenario, vessel, arrival, depth, moment)
       }
     }
+  }
+
+  claim every minute in from..to {
+    depth_in_minute(scenario, vessel, arrival, minute) <= result.units
+  }
+
+  claim if to == from + 1 {
+    result.units == depth_in_minute(scenario, vessel, arrival, from)
   }
 
   lowest_tide = Metres.units(bounds_over(scenario.tide, from, to).low)
@@ -75,6 +87,11 @@ pub fn first_shortfall(
 
   claim if result is some(minute) {
     from <= minute < to and depth < depth_needed(scenario, vessel, arrival, minute, minute + 1)
+  }
+
+  claim clears(scenario, vessel, arrival, depth, from, result else to)
+  claim if result is some(minute) {
+    depth.units < depth_in_minute(scenario, vessel, arrival, minute)
   }
 
   if depth >= depth_needed(scenario, vessel, arrival, from, to) { return none }

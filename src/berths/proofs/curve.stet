@@ -340,3 +340,17 @@ pub proof fn falls_no_faster<P: Point>(curve: Curve<P>, rate: Int, most: Int, a:
   tilted_pieces_rise(curve, rate, i, a, j, b)
   untilt(value_at(curve, a), value_at(curve, b), rate, most, a, b)
 }
+
+pub proof fn rounds_within(x: Ratio, low: Int, high: Int) {
+  require x.is_within(low, high)
+  claim low <= x.down() <= x.up() <= high
+}
+
+pub proof fn rounds_to_point<P: Point>(curve: Curve<P>, i: Int) {
+  require 0 <= i < curve.size
+  claim value_at(curve, whole(curve[i].x())).down() == curve[i].y()
+  claim value_at(curve, whole(curve[i].x())).up() == curve[i].y()
+
+  passes_through(curve, i)
+  rounds_within(value_at(curve, whole(curve[i].x())), curve[i].y(), curve[i].y())
+}
