@@ -7,7 +7,8 @@ import ./curve { value_at, whole }
 import ./plan { Booking }
 import ./safety { are_apart, has_data, has_time }
 import ./scenario { Scenario, Vessel }
-import ./units { Height }
+import ./space { Footprint }
+import ./units { Height, Minutes }
 
 pub spec fn is_allowed(scenario: Scenario, bookings: Map<Text, Booking>) -> Bool {
   every name, booking in bookings {
@@ -38,6 +39,19 @@ pub spec fn clears_bottom(scenario: Scenario, vessel: Vessel, booking: Booking) 
   }
 }
 
+// A booking that a ship could still be given, among others that stay where they are.
+pub spec fn is_open(
+  scenario: Scenario,
+  vessel: Vessel,
+  taken: [Footprint],
+  now: Minutes,
+  booking: Booking,
+) -> Bool {
+  now <= booking.arrival.minute
+    and is_allowed_alone(scenario, vessel, booking)
+    and every ship in taken { not ship.overlaps(Footprint(vessel, booking)) }
+}
+
 // Whether the depth is enough for each minute between two times.
 pub spec fn clears(
   scenario: Scenario,
@@ -50,6 +64,11 @@ pub spec fn clears(
   every minute in from..to {
     depth_in_minute(scenario, vessel, arrival, minute) <= depth.units
   }
+}
+
+// The same for a stay that ends as soon as the work does.
+pub spec fn clears_work(scenario: Scenario, vessel: Vessel, arrival: Int, depth: Height) -> Bool {
+  clears(scenario, vessel, arrival, depth, arrival, arrival + vessel.work_minutes())
 }
 
 // The depth that a ship needs in the minute that starts at this time, in millimetres.

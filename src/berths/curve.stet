@@ -185,15 +185,32 @@ pub spec fn falls_at_most<P: Point>(curve: Curve<P>, rate: Int) -> Bool {
 // it.
 pub fn first_reaching<P: Point>(curve: Curve<P>, level: Int, from: Int, to: Int) -> Int? {
   require curve[0].x() <= from, bounds_at(curve, from).low < level
+  claim if result is some(x) { from < x <= to }
+  claim every x in from..(result else to + 1) { value_at(curve, whole(x)).down() < level }
 
-  for i in count_up_to(curve, from)..curve.size {
+  first = count_up_to(curve, from)
+  for i in first..curve.size {
+    invariant every x in from..=max(from, curve[i - 1].x()) {
+      value_at(curve, whole(x)).down() < level
+    }
+
+    invariant i == first or from < curve[i - 1].x()
+
     left = curve[i - 1]
     right = curve[i]
-    if left.x() >= to { break }
+    if left.x() >= to { return none }
+    proof rounds_to_point(curve, i - 1)
+    proof below_level_on_line(curve, i, level, max(from, left.x()))
     if right.y() < level { continue }
     x = left.x() + ((level - left.y()) * (right.x() - left.x())).ceil_div(right.y() - left.y())
+    prove x == crossing(left.x(), left.y(), right.x(), right.y(), level)
     return if x <= to { x } else { none }
   }
 
+  prove every x in from..=max(from, curve[curve.size - 1].x()) {
+    value_at(curve, whole(x)).down() < level
+  }
+
+  proof stays_below_after_end(curve, level, from, to)
   none
 }

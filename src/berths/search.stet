@@ -1,10 +1,14 @@
 // Finds a berth for one ship, among others that stay where they are.
 
+import ./allowed { clears_work, is_open }
+import ./curve
 import ./plan { Booking, Refusal }
 import ./scenario { Scenario, Vessel }
-import ./space { Footprint, Spot, free_spots }
-import ./units { Minutes, Time }
+import ./space { Footprint, Spot, free_spots, has_its_depth, is_free, is_matched }
+import ./units { Distance, Minutes, Time }
 import ./water { first_afloat_arrival, first_shortfall, knows_draft }
+
+part proofs/search
 
 // Returns the earliest safe booking from `now` on, if there's any.
 pub fn find_berth(
@@ -13,6 +17,13 @@ pub fn find_berth(
   taken: [Footprint],
   now: Minutes,
 ) -> Booking? {
+  claim if result is some(found) { is_open(scenario, vessel, taken, now, found) }
+  claim every booking: Booking {
+    if is_open(scenario, vessel, taken, now, booking) {
+      result is some(found) and found.arrival.minute <= booking.arrival.minute
+    }
+  }
+
   if not knows_draft(vessel) { return none }
   var arrival: Int = first_arrival(scenario, vessel, now)
   latest = last_arrival(scenario, vessel)
@@ -20,21 +31,49 @@ pub fn find_berth(
   var present = List<Footprint>(), seen = 0
 
   while arrival <= latest {
+    invariant arrival >= first_arrival(scenario, vessel, now) and 0 <= seen <= coming.size
+    invariant none_before(scenario, vessel, taken, now, arrival)
+    invariant every ship in present {
+      taken.has(ship) and ship.arrival <= arrival + vessel.work_minutes()
+    }
+
+    invariant every ship in coming[..seen] { ship.departure < arrival or present.has(ship) }
+
     while coming.get(seen) is some(ship) and ship.arrival <= arrival + vessel.work_minutes() {
+      invariant 0 <= seen <= coming.size
+      invariant every other in present {
+        taken.has(other) and other.arrival <= arrival + vessel.work_minutes()
+      }
+
+      invariant every other in coming[..seen] { other.departure < arrival or present.has(other) }
+
       present.push(ship)
       seen += 1
     }
 
     present.retain(ship => ship.departure >= arrival)
+    prove every ship in coming {
+      if ship.arrival <= arrival + vessel.work_minutes() and ship.departure >= arrival {
+        present.has(ship)
+      }
+    }
+
     spots = free_spots(scenario.quay, vessel, present)
 
     // No better spot can open until a ship has left, so till then only the tide can help.
     until = min(latest, present.min_by(ship => ship.departure)?.departure else latest)
     if spots.last() is some(deepest)
         and first_afloat_arrival(scenario, vessel, deepest.depth, arrival, until) is some(afloat) {
-      if afloat == arrival { return book_shallowest(scenario, vessel, spots, arrival) }
+      if afloat == arrival {
+        booking = book_shallowest(scenario, vessel, spots, arrival)
+        proof spot_is_open(scenario, vessel, taken, now, present, spots, booking)
+        return booking
+      }
+
+      proof none_is_skipped(scenario, vessel, taken, now, present, spots, arrival, afloat)
       arrival = afloat  // More ships may be in the way by then.
     } else {
+      proof none_is_skipped(scenario, vessel, taken, now, present, spots, arrival, until + 1)
       arrival = until + 1
     }
   }
@@ -44,12 +83,27 @@ pub fn find_berth(
 
 // Takes the shallowest spot that's deep enough, which leaves deep water for the ships that need it.
 fn book_shallowest(scenario: Scenario, vessel: Vessel, spots: [Spot], arrival: Minutes) -> Booking {
+  proved require spots.last() is some(deepest)
+    and clears_work(scenario, vessel, arrival, deepest.depth)
+  claim result.arrival.minute == arrival
+    and result.departure.minute == arrival + vessel.work_minutes()
+  claim any spot in spots {
+    spot.position == result.position and clears_work(scenario, vessel, arrival, spot.depth)
+  }
+
   departure = arrival + vessel.work_minutes()
-  too_shallow = spots.partition_point(
-    spot => first_shortfall(scenario, vessel, arrival, spot.depth, arrival, departure) is not none
-  )
+  var first = 0, enough = spots.size - 1
+  while first < enough {
+    invariant 0 <= first <= enough < spots.size
+    invariant clears_work(scenario, vessel, arrival, spots[enough].depth)
+
+    middle = (first + enough) / 2
+    shortfall = first_shortfall(scenario, vessel, arrival, spots[middle].depth, arrival, departure)
+    if shortfall is none { enough = middle } else { first = middle + 1 }
+  }
+
   Booking {
-    position: spots[too_shallow].position,
+    position: spots[enough].position,
     arrival: Time { minute: arrival },
     departure: Time { minute: departure },
   }

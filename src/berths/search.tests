@@ -27,6 +27,11 @@ test "deep water is left free if shallower water will do" {
   expect among(port, []) == booking_of(100, 0, 100)
 }
 
+test "a ship that's listed beyond the quay's end opens no berth there" {
+  port = Scenario { ..calm_port([]), quay: quay_of([(0, 100, 10)]) }
+  expect among(port, [booking_of(5, 0, 100), booking_of(500, 0, 100)]) == booking_of(5, 101, 201)
+}
+
 fn refusal(port: Scenario, vessel: Vessel) -> Refusal {
   taken = [Footprint(coaster(), booking_of(50, 0, 900))]
   expect find_berth(port, vessel, taken, 0) is none

@@ -1,6 +1,6 @@
 // Whether a ship stays afloat, as the tide moves and its cargo changes.
 
-import ./allowed { clears, depth_in_minute, draft_in_minute }
+import ./allowed { clears, clears_work, depth_in_minute, draft_in_minute }
 import ./curve { Ratio, bounds_at, bounds_over, covers, first_reaching, value_at }
 import ./scenario { Scenario, Vessel }
 import ./units { Height, Metres, Minutes }
@@ -114,10 +114,20 @@ pub fn first_afloat_arrival(
   earliest: Minutes,
   latest: Minutes,
 ) -> Minutes? {
-  require covers(scenario.tide, earliest, latest + vessel.work_minutes())
+  require earliest <= latest, covers(scenario.tide, earliest, latest + vessel.work_minutes())
+  claim if result is some(found) {
+    earliest <= found <= latest and clears_work(scenario, vessel, found, depth)
+  }
+
+  claim every sooner in earliest..(result else latest + 1) {
+    not clears_work(scenario, vessel, sooner, depth)
+  }
 
   var arrival = earliest
   loop {
+    invariant earliest <= arrival <= latest
+    invariant every sooner in earliest..arrival { not clears_work(scenario, vessel, sooner, depth) }
+
     minute = first_shortfall(
       scenario,
       vessel,
@@ -131,7 +141,15 @@ pub fn first_afloat_arrival(
     elapsed = minute - arrival
     level = (deepest_draft(vessel, elapsed, elapsed + 1) + scenario.margin - depth).units
     too_low = if bounds_at(scenario.tide, minute + 1).low < level { minute + 1 } else { minute }
-    high_enough = try first_reaching(scenario.tide, level, too_low, too_low + latest - arrival)
-    arrival += high_enough - too_low
+    high_enough = first_reaching(scenario.tide, level, too_low, too_low + latest - arrival)
+    prove every sooner in arrival
+        ..(high_enough else too_low + latest - arrival + 1) - too_low + arrival {
+      not clears_work(scenario, vessel, sooner, depth)
+    } by {
+      prove value_at(scenario.tide, curve.whole(too_low + sooner - arrival)).down() < level
+      prove depth.units < depth_in_minute(scenario, vessel, sooner, sooner + elapsed)
+    }
+
+    arrival += (try high_enough) - too_low
   }
 }

@@ -354,3 +354,81 @@ pub proof fn rounds_to_point<P: Point>(curve: Curve<P>, i: Int) {
   passes_through(curve, i)
   rounds_within(value_at(curve, whole(curve[i].x())), curve[i].y(), curve[i].y())
 }
+
+proof fn compares_as_line<P: Point>(curve: Curve<P>, i: Int, level: Int, x: Int) {
+  require 1 <= i < curve.size, curve[i - 1].x() <= x <= curve[i].x()
+  claim (value_at(curve, whole(x)).down() < level)
+    == ((curve[i].y() - curve[i - 1].y()) * (x - curve[i - 1].x())
+      < (level - curve[i - 1].y()) * (curve[i].x() - curve[i - 1].x()))
+
+  spec value = value_at(curve, whole(x))
+  spec line = line_at(curve[i - 1].x(), curve[i - 1].y(), curve[i].x(), curve[i].y(), whole(x))
+  follows_line(curve, i, whole(x))
+  prove (value.down() < level) == not whole(level).is_at_most(value)
+  if whole(level).is_at_most(value) { at_most_chains(whole(level), value, line) }
+  if whole(level).is_at_most(line) { at_most_chains(whole(level), line, value) }
+}
+
+spec fn crossing(x0: Int, y0: Int, x1: Int, y1: Int, level: Int) -> Int {
+  opaque
+  if y0 < y1 { x0 + ((level - y0) * (x1 - x0)).ceil_div(y1 - y0) } else { x1 }
+}
+
+// A line that's below a level at `from` stays so to its end, or to where it crosses that level.
+proof fn below_level_on_line<P: Point>(curve: Curve<P>, i: Int, level: Int, from: Int) {
+  require 1 <= i < curve.size, curve[i - 1].x() <= from <= curve[i].x()
+  require value_at(curve, whole(from)).down() < level
+
+  spec x0 = curve[i - 1].x()
+  spec y0 = curve[i - 1].y()
+  spec x1 = curve[i].x()
+  spec y1 = curve[i].y()
+  claim if y1 < level {
+    every x in from..=x1 { value_at(curve, whole(x)).down() < level }
+  }
+
+  claim if y1 >= level {
+    y0 < y1
+      and from < crossing(x0, y0, x1, y1, level) <= x1
+      and every x in from..crossing(x0, y0, x1, y1, level) {
+        value_at(curve, whole(x)).down() < level
+      }
+  }
+
+  compares_as_line(curve, i, level, from)
+  if y1 < level {
+    prove every x in from..=x1 { value_at(curve, whole(x)).down() < level } by {
+      compares_as_line(curve, i, level, x)
+      if y0 < y1 {
+        mul_monotonic(x, x1, y1 - y0)
+        mul_monotonic(y1 + 1, level, x1 - x0)
+      } else {
+        mul_monotonic(from, x, y0 - y1)
+      }
+    }
+  } else {
+    mul_monotonic(level, y1, x1 - x0)
+    if y1 <= y0 { mul_monotonic(from, x1, y0 - y1) }
+    prove y0 < y1
+    spec cross = crossing(x0, y0, x1, y1, level)
+    if cross <= from { mul_monotonic(cross, from, y1 - y0) }
+    if cross > x1 { mul_monotonic(x1, cross - 1, y1 - y0) }
+    prove every x in from..cross { value_at(curve, whole(x)).down() < level } by {
+      compares_as_line(curve, i, level, x)
+      mul_monotonic(x, cross - 1, y1 - y0)
+    }
+  }
+}
+
+proof fn stays_below_after_end<P: Point>(curve: Curve<P>, level: Int, from: Int, to: Int) {
+  spec end = max(from, curve[curve.size - 1].x())
+
+  require value_at(curve, whole(end)).down() < level
+
+  claim every x in end..=to { value_at(curve, whole(x)).down() < level }
+
+  is_level_after_end(curve, whole(end))
+  prove every x in end..=to { value_at(curve, whole(x)).down() < level } by {
+    is_level_after_end(curve, whole(x))
+  }
+}
