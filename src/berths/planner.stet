@@ -1,8 +1,10 @@
 // Plans all of a scenario's ships: first come, first served, each as early as it can be. A ship
 // only jumps the queue if it would otherwise be refused.
 
+import ./allowed { is_allowed }
 import ./board { Board, by_earliest_arrival }
 import ./checker { Finding, check_bookings, check_plan }
+import ./past { has_arrived, invents_no_past, keeps_arrived, sends_none_into_a_ship, stays_on }
 import ./plan { Booking, Plan, Refusal }
 import ./safety { is_safe }
 import ./scenario { Scenario }
@@ -12,10 +14,10 @@ pub fn make_plan(scenario: Scenario) -> Plan {
   claim is_safe(scenario, result.bookings)
   claim every name, _ in scenario.vessels { result.bookings.has(name) != result.refused.has(name) }
 
-  var board = Board(scenario, Map(), 0)
-  refused = board.place_all(scenario, by_earliest_arrival(scenario, scenario.vessels.keys()))
-  still_refused = board.make_room(scenario, refused)
-  checked(scenario, board.bookings(), still_refused)
+  var board = Board(scenario, Map(), 0), refused = Map<Text, Refusal>()
+  board.place_all(scenario, by_earliest_arrival(scenario, scenario.vessels.keys()), edit refused)
+  board.make_room(scenario, edit refused)
+  checked(scenario, board.bookings(), refused)
 }
 
 // Ships that have already arrived aren't safe, so no plan can be. That's for a person to resolve.
@@ -32,7 +34,18 @@ pub fn replan(scenario: Scenario, previous: Plan, now: Time) -> Plan fails Unsaf
     every name, _ in scenario.vessels { result.bookings.has(name) != result.refused.has(name) }
   }
 
-  claim if succeeds { keeps_the_past(scenario, previous, result, now) }
+  claim if succeeds { keeps_arrived(scenario, previous, result.bookings, now) }
+  claim if succeeds { invents_no_past(previous, result.bookings, now) }
+  claim if succeeds {
+    sends_none_into_a_ship(scenario, previous, result.bookings, now)
+  }
+
+  // It only gives up if no plan at all could leave those ships where they are.
+  claim every bookings: Map<Text, Booking> {
+    if is_allowed(scenario, bookings) and keeps_arrived(scenario, previous, bookings, now) {
+      succeeds
+    }
+  }
 
   arrived = arrived_ships(scenario, previous, now)
   findings = check_bookings(scenario, arrived)
@@ -47,28 +60,52 @@ pub fn replan(scenario: Scenario, previous: Plan, now: Time) -> Plan fails Unsaf
   }
 
   // Room is made for these before any new ship is placed, or it could take the room that's needed.
-  left_over = board.place_all(scenario, by_earliest_arrival(scenario, displaced))
-  var refused = board.make_room(scenario, left_over)
+  var refused = Map<Text, Refusal>()
+  board.place_all(scenario, by_earliest_arrival(scenario, displaced), edit refused)
+  board.make_room(scenario, edit refused)
 
   unbooked = by_earliest_arrival(scenario, scenario.vessels.keys())
     .filter(name => not previous.bookings.has(name))
   added = unbooked.filter(name => not previous.refused.has(name))
   if not added.is_empty() {
-    for name, refusal in board.place_all(scenario, added) { refused[name] = refusal }
-    refused = board.make_room(scenario, refused)
+    board.place_all(scenario, added, edit refused)
+    board.make_room(scenario, edit refused)
   }
 
   // No booking is moved for a ship that was already refused, or plans would change with no delay.
-  retried = unbooked.filter(name => previous.refused.has(name))
-  for name, refusal in board.place_all(scenario, retried) { refused[name] = refusal }
+  board.place_all(scenario, unbooked, edit refused)
+  checked(scenario, board.bookings(), refused)
+}
 
-  plan = checked(scenario, board.bookings(), refused)
-  if not keeps_the_past(scenario, previous, plan, now) { panic("the planner changed the past") }
-  plan
+spec fn is_listed_rightly(
+  scenario: Scenario,
+  previous: Plan,
+  now: Time,
+  name: Text,
+  listed: Booking?,
+) -> Bool {
+  was = previous.bookings.get(name) else return listed is none
+  vessel = scenario.vessels.get(name)
+    else return (listed is not none) == (was.arrival.minute <= now.minute <= was.departure.minute)
+  if has_arrived(vessel, was, now) {
+    listed is some(booking) and stays_on(vessel, was, booking)
+  } else {
+    listed is none
+  }
 }
 
 // A ship is taken to have come as it was booked to, unless the scenario now says that it couldn't.
 fn arrived_ships(scenario: Scenario, previous: Plan, now: Time) -> Map<Text, Booking> {
+  claim if succeeds {
+    every name: Text {
+      is_listed_rightly(scenario, previous, now, name, result.get(name))
+    }
+  }
+
+  claim every bookings: Map<Text, Booking> {
+    if keeps_arrived(scenario, previous, bookings, now) { succeeds }
+  }
+
   var arrived = Map<Text, Booking>()
   for name, booking in previous.bookings {
     if booking.arrival.minute > now.minute { continue }
@@ -90,26 +127,12 @@ fn arrived_ships(scenario: Scenario, previous: Plan, now: Time) -> Map<Text, Boo
   arrived
 }
 
-// A ship that has arrived keeps its place and its arrival, and leaves no sooner than it was to. No
-// other ship is booked before now.
-fn keeps_the_past(scenario: Scenario, previous: Plan, plan: Plan, now: Time) -> Bool {
-  every name, vessel in scenario.vessels {
-    if previous.bookings.get(name) is some(was)
-        and vessel.earliest_arrival.minute <= was.arrival.minute <= now.minute {
-      plan.bookings.get(name) is some(booking)
-        and booking.position == was.position
-        and booking.arrival == was.arrival
-        and booking.departure.minute >= was.departure.minute
-    } else {
-      plan.bookings.get(name) is not some(booking) or booking.arrival.minute >= now.minute
-    }
-  }
-}
-
 // The search is only tested, so no plan leaves without passing the checker, which is proved.
 fn checked(scenario: Scenario, bookings: Map<Text, Booking>, refused: Map<Text, Refusal>) -> Plan {
   claim is_safe(scenario, result.bookings)
   claim every name, _ in scenario.vessels { result.bookings.has(name) != result.refused.has(name) }
+
+  claim identical(result, Plan { bookings, refused })
 
   plan = Plan { bookings, refused }
   if not check_plan(scenario, plan).is_empty() { panic("the planner made a plan that's wrong") }

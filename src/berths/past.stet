@@ -1,0 +1,71 @@
+// What a replan has to leave alone. These definitions are for claims alone, and share no code with
+// the planner.
+
+import ./plan { Booking, Plan }
+import ./safety { are_apart }
+import ./scenario { Scenario, Vessel }
+import ./units { Time }
+
+pub spec fn has_arrived(vessel: Vessel, was: Booking, now: Time) -> Bool {
+  vessel.earliest_arrival.minute <= was.arrival.minute <= now.minute
+}
+
+// The same place and arrival, until the ship was to leave or its work is done, whichever is later.
+pub spec fn stays_on(vessel: Vessel, was: Booking, booking: Booking) -> Bool {
+  done = was.arrival.minute + vessel.cargo[vessel.cargo.size - 1].minute
+  booking.position == was.position
+    and booking.arrival == was.arrival
+    and booking.departure.minute == max(was.departure.minute, done)
+}
+
+// The rule: each ship that has arrived stays on. One that has been taken out of the scenario can't,
+// so it mustn't be alongside.
+pub spec fn keeps_arrived(
+  scenario: Scenario,
+  previous: Plan,
+  bookings: Map<Text, Booking>,
+  now: Time,
+) -> Bool {
+  every name, was in previous.bookings {
+    if scenario.vessels.get(name) is some(vessel) {
+      if has_arrived(vessel, was, now) {
+        bookings.get(name) is some(booking) and stays_on(vessel, was, booking)
+      }
+    } else {
+      not (was.arrival.minute <= now.minute <= was.departure.minute)
+    }
+  }
+}
+
+// The plan says of no ship that it came before now, unless the old one said so too.
+pub spec fn invents_no_past(previous: Plan, bookings: Map<Text, Booking>, now: Time) -> Bool {
+  every name, booking in bookings {
+    if booking.arrival.minute < now.minute {
+      previous.bookings.get(name) is some(was)
+        and was.arrival == booking.arrival
+        and was.position == booking.position
+    }
+  }
+}
+
+// The harm: a ship is sent to a place where the old plan has another lying now, before that one was
+// to leave. The only excuse is that the other couldn't have come when it was booked to.
+pub spec fn sends_none_into_a_ship(
+  scenario: Scenario,
+  previous: Plan,
+  bookings: Map<Text, Booking>,
+  now: Time,
+) -> Bool {
+  every name, was in previous.bookings {
+    if was.arrival.minute <= now.minute <= was.departure.minute {
+      scenario.vessels.get(name) is some(vessel)
+        and (vessel.earliest_arrival.minute > was.arrival.minute
+          or every other_name, other in bookings {
+            if other_name != name {
+              scenario.vessels.get(other_name) is some(other_vessel)
+                and are_apart(vessel, was, other_vessel, other)
+            }
+          })
+    }
+  }
+}
