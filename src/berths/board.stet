@@ -1,14 +1,19 @@
 // A plan in the making, on which ships are placed and moved.
 
+import ./allowed { is_allowed, is_allowed_alone }
 import ./checker { problems_alone }
-import ./plan { Booking, Refusal }
+import ./plan { Booking, Plan, Refusal }
+import ./refusals { could_have, is_true_reason, refuses_truly }
+import ./safety
 import ./scenario { Scenario, Vessel }
 import ./search { explain_refusal, find_berth }
 import ./space { Footprint }
 import ./units { Minutes }
 
+part proofs/board
+
 internal type Board {
-  now: Minutes,                      // No ship is placed before this.
+  pub readonly now: Minutes,         // No ship is placed before this.
   fixed: Map<Text, Placed> = Map(),  // The ships that have arrived, and so can't be moved.
   placed: Map<Text, Placed> = Map(),
 }
@@ -22,18 +27,40 @@ fn Placed.new(vessel: Vessel, booking: Booking) -> Placed {
 }
 
 internal fn Board.new(scenario: Scenario, arrived: Map<Text, Booking>, now: Minutes) -> Board {
+  proved require is_allowed(scenario, arrived)
+  claim result.is_sound(scenario)
   claim result.now == now and result.placed.is_empty()
   claim every name: Text { result.fixed.get(name)?.booking == arrived.get(name) }
+
+  prove every name, booking in arrived {
+    every other_name, other in arrived {
+      if name != other_name {
+        not Footprint(scenario.vessels[name], booking)
+          .overlaps(Footprint(scenario.vessels[other_name], other))
+      }
+    }
+  } by {
+    safety.apart_unless_overlapping(
+      scenario.vessels[name],
+      booking,
+      scenario.vessels[other_name],
+      other,
+    )
+  }
 
   fixed = arrived.map((name, booking) => (name, Placed(scenario.vessels[name], booking)))
   Board { now, fixed: Map.of_pairs(fixed) }
 }
 
-fn Board.has(self, name: Text) -> Bool { @fixed.has(name) or @placed.has(name) }
+internal fn Board.has(self, name: Text) -> Bool { @fixed.has(name) or @placed.has(name) }
 
 // Puts a ship where it's already booked, unless that's unsafe or in the past.
 internal fn Board.keep(edit self, scenario: Scenario, name: Text, booking: Booking) -> Bool {
-  proved require not @fixed.has(name)
+  proved require not @fixed.has(name), @is_sound(scenario)
+  claim @is_sound(scenario)
+  claim every other: Text {
+    @has(other) == ((old self).has(other) or (result and other == name))
+  }
 
   if booking.arrival.minute < @now { return false }
   vessel = scenario.vessels[name]
@@ -52,10 +79,20 @@ internal fn Board.place_all(
   queue: [Text],
   edit refused: Map<Text, Refusal>,
 ) {
-  proved require every name, _ in refused { not @has(name) }
-  claim every name, _ in refused { not @has(name) }
+  proved require @is_settled(scenario, refused)
+  claim @is_settled(scenario, refused) and @adds_to(old self)
+  claim every name: Text {
+    (@has(name) or refused.has(name))
+      == ((old self).has(name) or (old refused).has(name) or queue.has(name))
+  }
 
-  for name in queue {
+  for done, name in queue {
+    invariant @is_settled(scenario, refused) and @adds_to(old self)
+    invariant every other: Text {
+      (@has(other) or refused.has(other))
+        == ((old self).has(other) or (old refused).has(other) or queue[..done].has(other))
+    }
+
     if @has(name) or refused.has(name) { continue }
     if not @place(scenario, name) {
       refused[name] = explain_refusal(scenario, scenario.vessels[name], @now)
@@ -65,12 +102,28 @@ internal fn Board.place_all(
 
 // Moves placed ships to let in those that were refused.
 internal fn Board.make_room(edit self, scenario: Scenario, edit refused: Map<Text, Refusal>) {
-  proved require every name, _ in refused { not @has(name) }
-  claim every name, _ in refused { not @has(name) }
+  proved require @is_settled(scenario, refused)
+  claim @is_settled(scenario, refused)
+  claim every name: Text {
+    (@has(name) or refused.has(name)) == ((old self).has(name) or (old refused).has(name))
+  }
+
+  claim every name: Text {
+    if (old self).has(name) { @has(name) }
+  }
 
   // Moving ships for one may open a berth for another, so this goes on until a round changes
   // nothing.
   while @retry(scenario, edit refused, :jumping_the_queue) {
+    invariant @is_settled(scenario, refused)
+    invariant every name: Text {
+      (@has(name) or refused.has(name)) == ((old self).has(name) or (old refused).has(name))
+    }
+
+    invariant every name: Text {
+      if (old self).has(name) { @has(name) }
+    }
+
     _ = @retry(scenario, edit refused, :in_free_room)
   }
 }
@@ -79,16 +132,39 @@ type Way = in_free_room | jumping_the_queue
 
 // Tries once more for each ship that lacked room, and returns whether any got in.
 fn Board.retry(edit self, scenario: Scenario, edit refused: Map<Text, Refusal>, way: Way) -> Bool {
-  proved require every name, _ in refused { not @has(name) }
-  claim every name, _ in refused { not @has(name) }
+  proved require @is_sound(scenario),
+    every name, refusal in refused { @has_reason(scenario, name, refusal) }
+  claim @is_sound(scenario)
+    and every name, refusal in refused { @has_reason(scenario, name, refusal) }
+  claim if way == :in_free_room { @is_settled(scenario, refused) }
+  claim if not result { identical(self, old self) and refused == old refused }
+  claim every name: Text {
+    (@has(name) or refused.has(name)) == ((old self).has(name) or (old refused).has(name))
+  }
+
+  claim every name: Text {
+    if (old self).has(name) { @has(name) }
+  }
 
   var left = Map<Text, Refusal>(), has_changed = false
   for name, refusal in refused {
-    invariant every other, _ in refused {
-      if _rest.has(other) or left.has(other) { not @has(other) }
+    invariant @is_sound(scenario) and @now == old @now
+    invariant every other, reason in left { refused.get(other) == reason and not _rest.has(other) }
+    invariant every other: Text {
+      @has(other)
+        == ((old self).has(other)
+          or (refused.has(other) and not _rest.has(other) and not left.has(other)))
     }
 
-    invariant every other, _ in left { refused.has(other) and not _rest.has(other) }
+    invariant if way == :in_free_room {
+      every other, _ in left { @is_full_for(scenario, other) }
+    }
+
+    invariant has_changed
+      or (identical(self, old self)
+        and every other, _ in refused { _rest.has(other) or left.has(other) })
+
+    proof is_full_if_it_never_fits(scenario, self, name)
 
     got_in = refusal == :no_room and match way {
       :in_free_room => @place(scenario, name)
@@ -105,7 +181,8 @@ fn Board.retry(edit self, scenario: Scenario, edit refused: Map<Text, Refusal>, 
 // Gives a ship the berth that it would have if it went first, provided that all the ships in its
 // way can go elsewhere. So nobody loses a berth by it, though some may wait longer.
 fn Board.make_room_for(edit self, scenario: Scenario, name: Text) -> Bool {
-  proved require not @has(name)
+  proved require not @has(name), @is_sound(scenario)
+  claim @is_sound(scenario) and (result or identical(self, old self))
   claim every other: Text {
     @has(other) == ((old self).has(other) or (result and other == name))
   }
@@ -116,18 +193,22 @@ fn Board.make_room_for(edit self, scenario: Scenario, name: Text) -> Bool {
 
   var displaced = List<Text>()
   for other, ship in @placed {
-    invariant trial.now == @now and identical(trial.fixed, @fixed)
+    invariant trial.is_sound(scenario) and trial.now == @now and identical(trial.fixed, @fixed)
     invariant every each: Text {
       (trial.placed.has(each) or displaced.has(each))
         == (each == name or (@placed.has(each) and not _rest.has(each)))
     }
+
+    invariant trial.placed[name].footprint == wanted
+    invariant every each, kept in trial.placed { each == name or @placed.get(each) == kept }
+    invariant every each in displaced { not trial.placed.has(each) and not _rest.has(each) }
 
     if ship.footprint.overlaps(wanted) { displaced.push(other) } else { trial.placed[other] = ship }
   }
 
   queue = by_earliest_arrival(scenario, displaced)
   for done, other in queue {
-    invariant trial.now == @now and identical(trial.fixed, @fixed)
+    invariant trial.is_sound(scenario) and trial.now == @now and identical(trial.fixed, @fixed)
     invariant every each: Text {
       (trial.placed.has(each) or queue[done..].has(each)) == (each == name or @placed.has(each))
     }
@@ -147,7 +228,15 @@ internal fn by_earliest_arrival(scenario: Scenario, names: [Text]) -> List<Text>
 }
 
 fn Board.place(edit self, scenario: Scenario, name: Text) -> Bool {
-  proved require not @fixed.has(name)
+  proved require not @fixed.has(name), @is_sound(scenario)
+  claim @is_sound(scenario)
+  claim result or (identical(self, old self) and @is_full_for(scenario, name))
+  claim if not (old self).has(name) {
+    @adds_to(old self) and every other: Text {
+      if (old self).is_full_for(scenario, other) { @is_full_for(scenario, other) }
+    }
+  }
+
   claim every other: Text {
     @has(other) == ((old self).has(other) or (result and other == name))
   }
@@ -155,18 +244,25 @@ fn Board.place(edit self, scenario: Scenario, name: Text) -> Bool {
   vessel = scenario.vessels[name]
   booking = find_berth(scenario, vessel, @taken(), @now) else return false
   @placed[name] = Placed(vessel, booking)
+  proof if not (old self).has(name) { stays_full(scenario, old self, self) }
   true
 }
 
 fn Board.taken(self) -> List<Footprint> {
+  claim every name: Text {
+    if @ship(name) is some(ship) { result.has(ship.footprint) }
+  }
+
+  claim every footprint in result {
+    any name: Text { @ship(name)?.footprint == footprint }
+  }
+
   @fixed.map((_, ship) => ship.footprint) + @placed.map((_, ship) => ship.footprint)
 }
 
 // Returns the bookings in order of arrival.
 internal fn Board.bookings(self) -> Map<Text, Booking> {
-  claim every name: Text {
-    result.get(name) == (@fixed.get(name) else @placed.get(name))?.booking
-  }
+  claim every name: Text { result.get(name) == @booking(name) }
 
   pairs = @fixed.map((name, ship) => (name, ship.booking))
     + @placed.map((name, ship) => (name, ship.booking))

@@ -66,7 +66,7 @@ pub fn check_plan(scenario: Scenario, plan: Plan) -> List<Finding> {
 // Checks just these bookings, which may be a part of a plan.
 pub fn check_bookings(scenario: Scenario, bookings: Map<Text, Booking>) -> List<Finding> {
   claim if result.is_empty() { is_safe(scenario, bookings) }
-  claim if is_allowed(scenario, bookings) { result.is_empty() }
+  claim result.is_empty() == is_allowed(scenario, bookings)
 
   var findings = List<Finding>(), earlier = List<(Text, Footprint)>()
   for name, booking in bookings {
@@ -75,6 +75,7 @@ pub fn check_bookings(scenario: Scenario, bookings: Map<Text, Booking>) -> List<
         _rest.has(done)
           or (scenario.vessels.get(done) is some(its_vessel)
             and is_safe_alone(scenario, its_vessel, its_booking)
+            and is_allowed_alone(scenario, its_vessel, its_booking)
             and earlier.has((done, Footprint(its_vessel, its_booking))))
       }
     }

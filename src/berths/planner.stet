@@ -2,10 +2,11 @@
 // only jumps the queue if it would otherwise be refused.
 
 import ./allowed { is_allowed }
-import ./board { Board, by_earliest_arrival }
+import ./board { Board, by_earliest_arrival, settled_board_is_a_true_plan }
 import ./checker { Finding, check_bookings, check_plan }
 import ./past { has_arrived, invents_no_past, keeps_arrived, sends_none_into_a_ship, stays_on }
 import ./plan { Booking, Plan, Refusal }
+import ./refusals { refuses_truly }
 import ./safety { is_safe }
 import ./scenario { Scenario }
 import ./units { Minutes, Time }
@@ -13,11 +14,12 @@ import ./units { Minutes, Time }
 pub fn make_plan(scenario: Scenario) -> Plan {
   claim is_safe(scenario, result.bookings)
   claim every name, _ in scenario.vessels { result.bookings.has(name) != result.refused.has(name) }
+  claim refuses_truly(scenario, result, 0)
 
   var board = Board(scenario, Map(), 0), refused = Map<Text, Refusal>()
   board.place_all(scenario, by_earliest_arrival(scenario, scenario.vessels.keys()), edit refused)
   board.make_room(scenario, edit refused)
-  checked(scenario, board.bookings(), refused)
+  checked(scenario, board, refused)
 }
 
 // Ships that have already arrived aren't safe, so no plan can be. That's for a person to resolve.
@@ -34,6 +36,7 @@ pub fn replan(scenario: Scenario, previous: Plan, now: Time) -> Plan fails Unsaf
     every name, _ in scenario.vessels { result.bookings.has(name) != result.refused.has(name) }
   }
 
+  claim if succeeds { refuses_truly(scenario, result, now.minute) }
   claim if succeeds { keeps_arrived(scenario, previous, result.bookings, now) }
   claim if succeeds { invents_no_past(previous, result.bookings, now) }
   claim if succeeds {
@@ -53,7 +56,16 @@ pub fn replan(scenario: Scenario, previous: Plan, now: Time) -> Plan fails Unsaf
 
   var board = Board(scenario, arrived, now.minute), displaced = List<Text>()
   booked = previous.bookings.entry_list().sorted_by(entry => entry.value.arrival.minute)
-  for entry in booked {
+  for done, entry in booked {
+    invariant board.is_sound(scenario)
+    invariant every name: Text {
+      if arrived.has(name) or displaced.has(name) { scenario.vessels.has(name) }
+    }
+
+    invariant every seen in booked[..done] {
+      board.has(seen.key) or displaced.has(seen.key) or not scenario.vessels.has(seen.key)
+    }
+
     (name, booking) = (entry.key, entry.value)
     if arrived.has(name) or not scenario.vessels.has(name) { continue }
     if not board.keep(scenario, name, booking) { displaced.push(name) }
@@ -74,7 +86,7 @@ pub fn replan(scenario: Scenario, previous: Plan, now: Time) -> Plan fails Unsaf
 
   // No booking is moved for a ship that was already refused, or plans would change with no delay.
   board.place_all(scenario, unbooked, edit refused)
-  checked(scenario, board.bookings(), refused)
+  checked(scenario, board, refused)
 }
 
 spec fn is_listed_rightly(
@@ -127,14 +139,21 @@ fn arrived_ships(scenario: Scenario, previous: Plan, now: Time) -> Map<Text, Boo
   arrived
 }
 
-// The search is only tested, so no plan leaves without passing the checker, which is proved.
-fn checked(scenario: Scenario, bookings: Map<Text, Booking>, refused: Map<Text, Refusal>) -> Plan {
+// The plans' safety is claimed by way of the checker, which is proved to find nothing here.
+fn checked(scenario: Scenario, board: Board, refused: Map<Text, Refusal>) -> Plan {
+  proved require board.is_settled(scenario, refused)
+  proved require every name, _ in scenario.vessels { board.has(name) or refused.has(name) }
   claim is_safe(scenario, result.bookings)
   claim every name, _ in scenario.vessels { result.bookings.has(name) != result.refused.has(name) }
+  claim refuses_truly(scenario, result, board.now)
+  claim every name: Text { result.bookings.get(name) == board.booking(name) }
 
-  claim identical(result, Plan { bookings, refused })
+  plan = Plan { bookings: board.bookings(), refused }
+  proof settled_board_is_a_true_plan(scenario, board, plan)
+  findings = check_plan(scenario, plan)
 
-  plan = Plan { bookings, refused }
-  if not check_plan(scenario, plan).is_empty() { panic("the planner made a plan that's wrong") }
+  // So the panic below can't happen.
+  prove findings.is_empty()
+  if not findings.is_empty() { panic("the planner made a plan that's wrong") }
   plan
 }

@@ -3,6 +3,7 @@
 import ./allowed { clears_work, is_open }
 import ./curve
 import ./plan { Booking, Refusal }
+import ./refusals { could_have, is_true_reason }
 import ./scenario { Scenario, Vessel }
 import ./space { Footprint, Spot, free_spots, has_its_depth, is_free, is_matched }
 import ./units { Distance, Minutes, Time }
@@ -111,13 +112,24 @@ fn book_shallowest(scenario: Scenario, vessel: Vessel, spots: [Spot], arrival: M
 
 // Says why `find_berth` found nothing.
 pub fn explain_refusal(scenario: Scenario, vessel: Vessel, now: Minutes) -> Refusal {
-  if free_spots(scenario.quay, vessel, []).is_empty() { return :too_long }
+  claim is_true_reason(scenario, vessel, now, result)
+  claim if result != :no_room {
+    every booking: Booking { not could_have(scenario, vessel, now, booking) }
+  }
+
+  quay_length = scenario.quay_end() - scenario.quay_start()
+  if vessel.stern_clearance + vessel.length + vessel.bow_clearance > quay_length {
+    return :too_long
+  }
+
   if not knows_draft(vessel) { return :draft_unknown }
   if first_arrival(scenario, vessel, now) > last_arrival(scenario, vessel) {
     return :beyond_tide_data
   }
 
-  if find_berth(scenario, vessel, [], now) is none { :too_deep } else { :no_room }
+  found = find_berth(scenario, vessel, [], now)
+  prove if found is some(booking) { could_have(scenario, vessel, now, booking) }
+  if found is none { :too_deep } else { :no_room }
 }
 
 fn first_arrival(scenario: Scenario, vessel: Vessel, now: Minutes) -> Minutes {
