@@ -13,14 +13,15 @@ import ./units { Minutes }
 part proofs/board
 
 internal type Board {
-  pub readonly now: Minutes,         // No ship is placed before this.
-  fixed: Map<Text, Placed> = Map(),  // The ships that have arrived, and so can't be moved.
+  pub readonly now: Minutes,  // No ship is placed before this.
+  // The ships that have arrived, and so can't be moved.
+  pub readonly fixed: Map<Text, Placed> = Map(),
   placed: Map<Text, Placed> = Map(),
 }
   claim every name, ship in @placed { not @fixed.has(name) and ship.booking.arrival.minute >= @now }
   claim every method { @now == old @now and identical(@fixed, old @fixed) }
 
-data Placed { booking: Booking, footprint: Footprint }
+internal data Placed { booking: Booking, footprint: Footprint }
 
 fn Placed.new(vessel: Vessel, booking: Booking) -> Placed {
   Placed { booking, footprint: Footprint(vessel, booking) }
@@ -56,16 +57,30 @@ internal fn Board.has(self, name: Text) -> Bool { @fixed.has(name) or @placed.ha
 
 // Puts a ship where it's already booked, unless that's unsafe or in the past.
 internal fn Board.keep(edit self, scenario: Scenario, name: Text, booking: Booking) -> Bool {
-  proved require not @fixed.has(name), @is_sound(scenario)
-  claim @is_sound(scenario)
+  proved require not @has(name), @is_sound(scenario)
+  claim @is_sound(scenario) and @adds_to(old self)
+  claim if (old self).has_room_for(scenario, name, booking) { result }
   claim every other: Text {
-    @has(other) == ((old self).has(other) or (result and other == name))
+    @booking(other) == if result and other == name { booking } else { (old self).booking(other) }
   }
 
   if booking.arrival.minute < @now { return false }
   vessel = scenario.vessels[name]
   ship = Placed(vessel, booking)
   if not problems_alone(scenario, vessel, booking).is_empty() { return false }
+  prove every other: Text {
+    if @has_room_for(scenario, name, booking) and @ship(other) is some(there) {
+      not there.footprint.overlaps(ship.footprint)
+    }
+  } by {
+    safety.apart_unless_overlapping(
+      vessel,
+      booking,
+      scenario.vessels[other],
+      @ship(other)?.booking else booking,
+    )
+  }
+
   if @taken().any(other => other.overlaps(ship.footprint)) { return false }
   @placed[name] = ship
   true
@@ -104,6 +119,7 @@ internal fn Board.place_all(
 internal fn Board.make_room(edit self, scenario: Scenario, edit refused: Map<Text, Refusal>) {
   proved require @is_settled(scenario, refused)
   claim @is_settled(scenario, refused)
+  claim if (old refused).is_empty() { identical(self, old self) }
   claim every name: Text {
     (@has(name) or refused.has(name)) == ((old self).has(name) or (old refused).has(name))
   }
@@ -116,6 +132,7 @@ internal fn Board.make_room(edit self, scenario: Scenario, edit refused: Map<Tex
   // nothing.
   while @retry(scenario, edit refused, :jumping_the_queue) {
     invariant @is_settled(scenario, refused)
+    invariant if (old refused).is_empty() { identical(self, old self) and refused.is_empty() }
     invariant every name: Text {
       (@has(name) or refused.has(name)) == ((old self).has(name) or (old refused).has(name))
     }
@@ -137,6 +154,7 @@ fn Board.retry(edit self, scenario: Scenario, edit refused: Map<Text, Refusal>, 
   claim @is_sound(scenario)
     and every name, refusal in refused { @has_reason(scenario, name, refusal) }
   claim if way == :in_free_room { @is_settled(scenario, refused) }
+  claim if result { not (old refused).is_empty() }
   claim if not result { identical(self, old self) and refused == old refused }
   claim every name: Text {
     (@has(name) or refused.has(name)) == ((old self).has(name) or (old refused).has(name))
@@ -183,6 +201,9 @@ fn Board.retry(edit self, scenario: Scenario, edit refused: Map<Text, Refusal>, 
 fn Board.make_room_for(edit self, scenario: Scenario, name: Text) -> Bool {
   proved require not @has(name), @is_sound(scenario)
   claim @is_sound(scenario) and (result or identical(self, old self))
+
+  // Nobody is moved for a ship that has a berth open to it.
+  claim @adds_to(old self) or (old self).is_full_for(scenario, name)
   claim every other: Text {
     @has(other) == ((old self).has(other) or (result and other == name))
   }

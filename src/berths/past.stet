@@ -1,6 +1,7 @@
 // What a replan has to leave alone. These definitions are for claims alone, and share no code with
 // the planner.
 
+import ./allowed { is_allowed_alone }
 import ./plan { Booking, Plan }
 import ./safety { are_apart }
 import ./scenario { Scenario, Vessel }
@@ -68,4 +69,31 @@ pub spec fn sends_none_into_a_ship(
           })
     }
   }
+}
+
+// The booking is still allowed, and so is no other that clashes with it and begins as early. A ship
+// that has arrived counts for as long as it stays on.
+pub spec fn is_undisturbed(
+  scenario: Scenario,
+  previous: Plan,
+  now: Time,
+  name: Text,
+  was: Booking,
+) -> Bool {
+  scenario.vessels.get(name) is some(vessel)
+    and is_allowed_alone(scenario, vessel, was)
+    and every other_name, other in previous.bookings {
+      if other_name != name
+          and other.arrival.minute <= was.arrival.minute
+          and scenario.vessels.get(other_name) is some(other_vessel) {
+        if has_arrived(other_vessel, other, now) {
+          every held: Booking {
+            if stays_on(other_vessel, other, held) { are_apart(vessel, was, other_vessel, held) }
+          }
+        } else {
+          not is_allowed_alone(scenario, other_vessel, other)
+            or are_apart(vessel, was, other_vessel, other)
+        }
+      }
+    }
 }

@@ -1,15 +1,20 @@
 // Plans all of a scenario's ships: first come, first served, each as early as it can be. A ship
 // only jumps the queue if it would otherwise be refused.
 
-import ./allowed { is_allowed }
+import ./allowed { is_allowed, is_allowed_alone }
 import ./board { Board, by_earliest_arrival, settled_board_is_a_true_plan }
 import ./checker { Finding, check_bookings, check_plan }
-import ./past { has_arrived, invents_no_past, keeps_arrived, sends_none_into_a_ship, stays_on }
+import ./curve
+import ./past {
+  has_arrived, invents_no_past, is_undisturbed, keeps_arrived, sends_none_into_a_ship, stays_on,
+}
 import ./plan { Booking, Plan, Refusal }
 import ./refusals { refuses_truly }
 import ./safety { is_safe }
 import ./scenario { Scenario }
 import ./units { Minutes, Time }
+
+part proofs/planner
 
 pub fn make_plan(scenario: Scenario) -> Plan {
   claim is_safe(scenario, result.bookings)
@@ -43,6 +48,21 @@ pub fn replan(scenario: Scenario, previous: Plan, now: Time) -> Plan fails Unsaf
     sends_none_into_a_ship(scenario, previous, result.bookings, now)
   }
 
+  claim if succeeds {
+    every name, was in previous.bookings {
+      if is_undisturbed(scenario, previous, now, name, was) { result.bookings.has(name) }
+    }
+  }
+
+  // If the old bookings are all still allowed, and no ship is new, none of them changes.
+  claim if succeeds
+      and is_allowed(scenario, previous.bookings)
+      and every name, _ in scenario.vessels {
+        previous.bookings.has(name) or previous.refused.has(name)
+      } {
+    every name, was in previous.bookings { result.bookings.get(name) == was }
+  }
+
   // It only gives up if no plan at all could leave those ships where they are.
   claim every bookings: Map<Text, Booking> {
     if is_allowed(scenario, bookings) and keeps_arrived(scenario, previous, bookings, now) {
@@ -54,56 +74,97 @@ pub fn replan(scenario: Scenario, previous: Plan, now: Time) -> Plan fails Unsaf
   findings = check_bookings(scenario, arrived)
   if not findings.is_empty() { fail UnsafeAlongside { findings } }
 
-  var board = Board(scenario, arrived, now.minute), displaced = List<Text>()
-  booked = previous.bookings.entry_list().sorted_by(entry => entry.value.arrival.minute)
-  for done, entry in booked {
-    invariant board.is_sound(scenario)
-    invariant every name: Text {
-      if arrived.has(name) or displaced.has(name) { scenario.vessels.has(name) }
-    }
+  var board = Board(scenario, arrived, now.minute)
+  displaced = keep_bookings(edit board, scenario, previous, now)
 
-    invariant every seen in booked[..done] {
-      board.has(seen.key) or displaced.has(seen.key) or not scenario.vessels.has(seen.key)
-    }
-
-    (name, booking) = (entry.key, entry.value)
-    if arrived.has(name) or not scenario.vessels.has(name) { continue }
-    if not board.keep(scenario, name, booking) { displaced.push(name) }
-  }
+  proof allowed_bookings_are_undisturbed(scenario, previous, now)
 
   // Room is made for these before any new ship is placed, or it could take the room that's needed.
   var refused = Map<Text, Refusal>()
+  spec kept = board
+  prove if is_allowed(scenario, previous.bookings) { displaced.is_empty() }
   board.place_all(scenario, by_earliest_arrival(scenario, displaced), edit refused)
+  prove if displaced.is_empty() { refused.is_empty() }
   board.make_room(scenario, edit refused)
 
   unbooked = by_earliest_arrival(scenario, scenario.vessels.keys())
     .filter(name => not previous.bookings.has(name))
   added = unbooked.filter(name => not previous.refused.has(name))
+  prove every name in added {
+    scenario.vessels.has(name)
+      and not previous.bookings.has(name)
+      and not previous.refused.has(name)
+  }
+
+  prove if displaced.is_empty() { board.adds_to(kept) }
   if not added.is_empty() {
+    prove scenario.vessels.has(added[0])
     board.place_all(scenario, added, edit refused)
     board.make_room(scenario, edit refused)
   }
 
   // No booking is moved for a ship that was already refused, or plans would change with no delay.
   board.place_all(scenario, unbooked, edit refused)
+  prove if displaced.is_empty() and added.is_empty() { board.adds_to(kept) }
   checked(scenario, board, refused)
 }
 
-spec fn is_listed_rightly(
-  scenario: Scenario,
-  previous: Plan,
-  now: Time,
-  name: Text,
-  listed: Booking?,
-) -> Bool {
-  was = previous.bookings.get(name) else return listed is none
-  vessel = scenario.vessels.get(name)
-    else return (listed is not none) == (was.arrival.minute <= now.minute <= was.departure.minute)
-  if has_arrived(vessel, was, now) {
-    listed is some(booking) and stays_on(vessel, was, booking)
-  } else {
-    listed is none
+// Puts back each booking that's still safe, the earliest first, and returns the other ships.
+fn keep_bookings(edit board: Board, scenario: Scenario, previous: Plan, now: Time) -> List<Text> {
+  proved require board.is_sound(scenario), board.now == now.minute
+  proved require every name: Text {
+    is_listed_rightly(scenario, previous, now, name, board.booking(name))
   }
+
+  claim board.is_sound(scenario) and board.adds_to(old board)
+  claim board.now == old board.now and identical(board.fixed, old board.fixed)
+  claim every name, _ in previous.bookings {
+    board.has(name) or result.has(name) or not scenario.vessels.has(name)
+  }
+
+  claim every name, was in previous.bookings {
+    if is_undisturbed(scenario, previous, now, name, was) { board.booking(name) == was }
+  }
+
+  claim every name in result {
+    previous.bookings.get(name) is some(was)
+      and not is_undisturbed(scenario, previous, now, name, was)
+  }
+
+  var displaced = List<Text>()
+  booked = previous.bookings.entry_list().sorted_by(entry => entry.value.arrival.minute)
+  for done, entry in booked {
+    invariant board.is_sound(scenario) and board.adds_to(old board)
+    invariant board.now == old board.now and identical(board.fixed, old board.fixed)
+    invariant every name in displaced {
+      previous.bookings.get(name) is some(was)
+        and not is_undisturbed(scenario, previous, now, name, was)
+    }
+
+    invariant every seen in booked[..done] {
+      board.has(seen.key) or displaced.has(seen.key) or not scenario.vessels.has(seen.key)
+    }
+
+    invariant every seen in booked[..done] {
+      if is_undisturbed(scenario, previous, now, seen.key, seen.value) {
+        board.booking(seen.key) == seen.value
+      }
+    }
+
+    invariant every name: Text {
+      if not (old board).has(name) and board.booking(name) is some(kept) {
+        previous.bookings.get(name) == kept
+          and every later in booked[done..] { kept.arrival.minute <= later.value.arrival.minute }
+      }
+    }
+
+    (name, booking) = (entry.key, entry.value)
+    proof undisturbed_booking_stands(scenario, previous, now, old board, board, name, booking)
+    if board.has(name) or not scenario.vessels.has(name) { continue }
+    if not board.keep(scenario, name, booking) { displaced.push(name) }
+  }
+
+  displaced
 }
 
 // A ship is taken to have come as it was booked to, unless the scenario now says that it couldn't.

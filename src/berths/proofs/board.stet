@@ -27,6 +27,21 @@ internal spec fn Board.adds_to(self, earlier: Board) -> Bool {
   }
 }
 
+internal spec fn Board.has_room_for(
+  self,
+  scenario: Scenario,
+  name: Text,
+  booking: Booking,
+) -> Bool {
+  scenario.vessels.get(name) is some(vessel)
+    and could_have(scenario, vessel, @now, booking)
+    and every other: Text {
+      if @booking(other) is some(held) and scenario.vessels.get(other) is some(other_vessel) {
+        safety.are_apart(vessel, booking, other_vessel, held)
+      }
+    }
+}
+
 spec fn Board.blocks(self, footprint: Footprint) -> Bool {
   any name: Text {
     @ship(name) is some(ship) and ship.footprint.overlaps(footprint)
