@@ -114,3 +114,7 @@ test "replan prints no plan if a ship alongside isn't safe" with scenarios {
       == CommandResult { exit_code: 4, stderr }
   })
 }
+
+test "any plan reads back as it was printed" (plan: Plan) {
+  expect json.decode_strict<Plan>(json.pretty(json.encode(plan))) == plan
+}

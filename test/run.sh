@@ -32,5 +32,10 @@ mv out new.json
 expect_exit 0 check "$examples/scenario.json" new.json --delays "$examples/delays.json"
 expect_text out 'The plan is safe: 4 booked, 1 refused.'
 
+code=0
+"$PROGRAM" plan "$examples/scenario.json" > /dev/full 2> err || code=$?
+[ "$code" = 3 ] || { echo "expected exit code 3 on a full disk, but got $code"; exit 1; }
+expect_text err 'output was lost'
+
 expect_exit 2 check missing missing
 expect_text err 'no such file or folder'

@@ -227,3 +227,23 @@ test "the model allows each new plan, and agrees with each refusal or failure" (
     expect refusal == model.refusal(delayed, delayed.vessels[name], plan.bookings, now)
   }
 }
+
+// The proofs only cover calls that return. These inputs reach the ends of each type's range.
+test "no scenario, plan or delay makes the planner panic" (
+  port: Scenario,
+  booking: Booking,
+  until: Minutes,
+  stoppage: Stoppage,
+  now: Time,
+) {
+  var previous = make_plan(port), delays = List<Delay>()
+  if port.vessels.keys().first() is some(name) {
+    delays.push(:stoppage(Stoppage { ..stoppage, vessel: name }))
+    if each(false, true) { delays.push(late(name, until)) }
+    if each(false, true) { previous.bookings[name] = booking }
+  }
+
+  delayed = with_delays(port, delays) catch _ { return }
+  plan = replan(delayed, previous, now) catch _ { return }
+  expect check_plan(delayed, plan) == []
+}

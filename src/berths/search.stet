@@ -86,10 +86,18 @@ pub fn find_berth(
 fn book_shallowest(scenario: Scenario, vessel: Vessel, spots: [Spot], arrival: Minutes) -> Booking {
   proved require spots.last() is some(deepest)
     and clears_work(scenario, vessel, arrival, deepest.depth)
+  proved require every j in 0..spots.size {
+    every i in 0..j { spots[i].depth <= spots[j].depth }
+  }
+
   claim result.arrival.minute == arrival
     and result.departure.minute == arrival + vessel.work_minutes()
   claim any spot in spots {
-    spot.position == result.position and clears_work(scenario, vessel, arrival, spot.depth)
+    spot.position == result.position
+      and clears_work(scenario, vessel, arrival, spot.depth)
+      and every other in spots {
+        other.depth >= spot.depth or not clears_work(scenario, vessel, arrival, other.depth)
+      }
   }
 
   departure = arrival + vessel.work_minutes()
@@ -97,6 +105,8 @@ fn book_shallowest(scenario: Scenario, vessel: Vessel, spots: [Spot], arrival: M
   while first < enough {
     invariant 0 <= first <= enough < spots.size
     invariant clears_work(scenario, vessel, arrival, spots[enough].depth)
+
+    invariant every i in 0..first { not clears_work(scenario, vessel, arrival, spots[i].depth) }
 
     middle = (first + enough) / 2
     shortfall = first_shortfall(scenario, vessel, arrival, spots[middle].depth, arrival, departure)
