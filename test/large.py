@@ -1,6 +1,6 @@
 #!/usr/bin/env python3
 """Runs the built program, $PROGRAM, on a year of six-minute tides and thousands of ships."""
-import datetime, json, math, os, random, subprocess, time
+import bisect, datetime, json, math, os, random, subprocess, time
 
 YEAR = 365 * 24 * 60
 
@@ -56,6 +56,53 @@ def run(*arguments, exit_code):
     return done.stdout
 
 
+def minute_of(text):
+    moment = datetime.datetime.strptime(text, "%Y-%m-%dT%H:%M:%SZ")
+    return (moment - datetime.datetime(2027, 1, 1)) // datetime.timedelta(minutes=1)
+
+
+def along(rows, x_name, y_name):
+    """Joins the rows by straight lines, and stays level after the last."""
+    xs, ys = [row[x_name] for row in rows], [row[y_name] for row in rows]
+
+    def value(x):
+        i = bisect.bisect_right(xs, x)
+        if i == len(xs):
+            return ys[-1]
+        return ys[i - 1] + (ys[i] - ys[i - 1]) * (x - xs[i - 1]) / (xs[i] - xs[i - 1])
+
+    return value
+
+
+def audit(port, delays, plan):
+    """Judges the printed plan from the files alone, since the proofs don't cover reading them."""
+    assert sorted([*plan["bookings"], *plan["refused"]]) == sorted(port["vessels"])
+    tide = along([{**row, "time": minute_of(row["time"])} for row in port["tide"]], "time", "height")
+    present = []
+    for name, booking in sorted(plan["bookings"].items(), key=lambda item: item[1]["arrival"]):
+        ship = port["vessels"][name]
+        arrival, departure = minute_of(booking["arrival"]), minute_of(booking["departure"])
+        stern, bow = float(booking["position"]), float(booking["position"]) + ship["length"]
+        start, end = stern - ship["stern_clearance"], bow + ship["bow_clearance"]
+        present = [other for other in present if other[0] >= arrival]
+        assert all(end <= other[1] or other[2] <= start for other in present), name
+        present.append((departure, start, end))
+
+        stoppages = [delay for delay in reversed(delays) if delay["vessel"] == name]
+        work = ship["cargo"][-1]["minute"] + sum(stop["minutes"] for stop in stoppages)
+        assert arrival >= minute_of(ship["earliest_arrival"]) and departure == arrival + work, name
+
+        depth = min(s["depth"] for s in port["quay"] if s["from"] < bow and stern < s["to"])
+        weight = along(ship["cargo"], "minute", "tonnes")
+        draft = along(ship["drafts"], "tonnes", "draft")
+        for minute in [arrival, *range(arrival + -arrival % 6, departure, 6), departure]:
+            worked = minute - arrival
+            for stop in stoppages:
+                worked -= min(max(worked - stop["at_minute"], 0), stop["minutes"])
+            spare = depth + tide(minute) - draft(weight(worked)) - port["margin"]
+            assert spare > -1e-9, f"{name} lacks {-spare} m at {at(minute)}"  # Floats aren't exact.
+
+
 def exercise(name, port):
     save(name, port)
     plan = json.loads(run("plan", name, exit_code=1))
@@ -63,14 +110,25 @@ def exercise(name, port):
     assert plan["bookings"]
     save("plan", plan)
     run("check", name, "plan", exit_code=0)
+    audit(port, [], plan)
 
-    save("delays", [
-        {"type": "stoppage", "vessel": ship, "at_minute": 60, "minutes": 300}
-        for ship in list(plan["bookings"])[100::10]
-    ])
-    mended = run("replan", name, "plan", "--delays", "delays", "--now", at(0), exit_code=1)
-    save("mended", json.loads(mended))
-    run("check", name, "mended", "--delays", "delays", exit_code=0)
+    # The second replan starts from the first, when some of the ships have come.
+    delays = []
+    for now, at_minute in [(0, 60), (10 * 24 * 60, 217)]:
+        coming = [ship for ship, booking in plan["bookings"].items() if booking["arrival"] > at(now)]
+        delays += [
+            {"type": "stoppage", "vessel": ship, "at_minute": at_minute, "minutes": 300}
+            for ship in coming[100::10]
+        ]
+        save("delays", delays)
+        mended = run("replan", name, "plan", "--delays", "delays", "--now", at(now), exit_code=1)
+        mended = json.loads(mended)
+        save("plan", mended)
+        run("check", name, "plan", "--delays", "delays", exit_code=0)
+        audit(port, delays, mended)
+        for ship in plan["bookings"].keys() - coming:
+            assert mended["bookings"][ship] == plan["bookings"][ship], ship
+        plan = mended
 
 
 exercise("steady", scenario(4000, YEAR, YEAR))
