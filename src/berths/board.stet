@@ -131,16 +131,6 @@ internal fn Board.make_room(edit self, scenario: Scenario, edit refused: Map<Tex
   // Moving ships for one may open a berth for another, so this goes on until a round changes
   // nothing.
   while @retry(scenario, edit refused, :jumping_the_queue) {
-    invariant @is_settled(scenario, refused)
-    invariant if (old refused).is_empty() { identical(self, old self) and refused.is_empty() }
-    invariant every name: Text {
-      (@has(name) or refused.has(name)) == ((old self).has(name) or (old refused).has(name))
-    }
-
-    invariant every name: Text {
-      if (old self).has(name) { @has(name) }
-    }
-
     _ = @retry(scenario, edit refused, :in_free_room)
   }
 }

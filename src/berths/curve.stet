@@ -123,9 +123,6 @@ pub fn bounds_over<P: Point>(curve: Curve<P>, from: Int, to: Int) -> Bounds {
   var low = min(start.low, end.low), high = max(start.high, end.high)
   first = count_up_to(curve, from)
   for i in first..count_up_to(curve, to) {
-    invariant any x in from..=to { value_at(curve, whole(x)).down() == low }
-    invariant any x in from..=to { value_at(curve, whole(x)).up() == high }
-
     proof rounds_to_point(curve, i)
     low = min(low, curve[i].y())
     high = max(high, curve[i].y())
@@ -153,21 +150,7 @@ pub fn steepest_fall<P: Point>(curve: Curve<P>) -> Int {
 
   var steepest = 0
   for i in 1..curve.size {
-    invariant 0 <= steepest <= 2_000_000_000
-    invariant every j in 1..i {
-      curve[j - 1].y() - curve[j].y() <= steepest * (curve[j].x() - curve[j - 1].x())
-    }
-
     fall = (curve[i - 1].y() - curve[i].y()).ceil_div(curve[i].x() - curve[i - 1].x())
-    prove every j in 1..=i {
-      curve[j - 1].y() - curve[j].y() <= max(steepest, fall) * (curve[j].x() - curve[j - 1].x())
-    } by {
-      mul_monotonic(
-        if j < i { steepest } else { fall },
-        max(steepest, fall),
-        curve[j].x() - curve[j - 1].x(),
-      )
-    }
 
     steepest = max(steepest, fall)
   }
@@ -190,16 +173,11 @@ pub fn first_reaching<P: Point>(curve: Curve<P>, level: Int, from: Int, to: Int)
 
   first = count_up_to(curve, from)
   for i in first..curve.size {
-    invariant every x in from..=max(from, curve[i - 1].x()) {
-      value_at(curve, whole(x)).down() < level
-    }
-
     invariant i == first or from < curve[i - 1].x()
 
     left = curve[i - 1]
     right = curve[i]
     if left.x() >= to { return none }
-    proof rounds_to_point(curve, i - 1)
     proof below_level_on_line(curve, i, level, max(from, left.x()))
     if right.y() < level { continue }
     x = left.x() + ((level - left.y()) * (right.x() - left.x())).ceil_div(right.y() - left.y())

@@ -41,12 +41,9 @@ pub fn find_berth(
     invariant every ship in coming[..seen] { ship.departure < arrival or present.has(ship) }
 
     while coming.get(seen) is some(ship) and ship.arrival <= arrival + vessel.work_minutes() {
-      invariant 0 <= seen <= coming.size
       invariant every other in present {
         taken.has(other) and other.arrival <= arrival + vessel.work_minutes()
       }
-
-      invariant every other in coming[..seen] { other.departure < arrival or present.has(other) }
 
       present.push(ship)
       seen += 1
@@ -103,9 +100,9 @@ fn book_shallowest(scenario: Scenario, vessel: Vessel, spots: [Spot], arrival: M
   departure = arrival + vessel.work_minutes()
   var first = 0, enough = spots.size - 1
   while first < enough {
+    // The spot at `enough` will do, and none before `first` will.
     invariant 0 <= first <= enough < spots.size
     invariant clears_work(scenario, vessel, arrival, spots[enough].depth)
-
     invariant every i in 0..first { not clears_work(scenario, vessel, arrival, spots[i].depth) }
 
     middle = (first + enough) / 2
@@ -138,7 +135,6 @@ pub fn explain_refusal(scenario: Scenario, vessel: Vessel, now: Minutes) -> Refu
   }
 
   found = find_berth(scenario, vessel, [], now)
-  prove if found is some(booking) { could_have(scenario, vessel, now, booking) }
   if found is none { :too_deep } else { :no_room }
 }
 

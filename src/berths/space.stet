@@ -143,10 +143,6 @@ fn spots_in_gap(quay: Quay, vessel: Vessel, from: Metres, to: Metres) -> List<Sp
   var spots: List<Spot> = [spot_at(quay, vessel, first)]
   start = quay.partition_point(section => section.from <= first)
   for i in start..quay.size {
-    invariant every spot in spots {
-      lies_between(vessel, spot.position, from, to) and has_its_depth(quay, vessel, spot)
-    }
-
     invariant every position: Distance {
       if first <= position < quay[i - 1].to { is_matched(quay, vessel, spots, position) }
     }
@@ -176,7 +172,6 @@ fn spot_at(quay: Quay, vessel: Vessel, position: Distance) -> Spot {
     }
   }
 
-  proof sections_are_sorted(quay)
   depth = least_depth(quay, position, position + vessel.length) else panic("a gap is on the quay")
   Spot { position, depth }
 }

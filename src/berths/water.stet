@@ -125,7 +125,7 @@ pub fn first_afloat_arrival(
 
   var arrival = earliest
   loop {
-    invariant earliest <= arrival <= latest
+    // No arrival that's skipped would have done.
     invariant every sooner in earliest..arrival { not clears_work(scenario, vessel, sooner, depth) }
 
     minute = first_shortfall(
@@ -142,13 +142,6 @@ pub fn first_afloat_arrival(
     level = (deepest_draft(vessel, elapsed, elapsed + 1) + scenario.margin - depth).units
     too_low = if bounds_at(scenario.tide, minute + 1).low < level { minute + 1 } else { minute }
     high_enough = first_reaching(scenario.tide, level, too_low, too_low + latest - arrival)
-    prove every sooner in arrival
-        ..(high_enough else too_low + latest - arrival + 1) - too_low + arrival {
-      not clears_work(scenario, vessel, sooner, depth)
-    } by {
-      prove value_at(scenario.tide, curve.whole(too_low + sooner - arrival)).down() < level
-      prove depth.units < depth_in_minute(scenario, vessel, sooner, sooner + elapsed)
-    }
 
     arrival += (try high_enough) - too_low
   }

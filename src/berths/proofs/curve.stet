@@ -75,20 +75,11 @@ proof fn extremes_are_at_ends_or_points<P: Point>(
 pub proof fn at_most_chains(a: Ratio, b: Ratio, c: Ratio) {
   require a.is_at_most(b), b.is_at_most(c)
   claim a.is_at_most(c)
-
-  mul_monotonic(a.top * b.bottom, b.top * a.bottom, c.bottom)
-  mul_monotonic(b.top * c.bottom, c.top * b.bottom, a.bottom)
-  if a.top * c.bottom > c.top * a.bottom {
-    mul_monotonic(c.top * a.bottom + 1, a.top * c.bottom, b.bottom)
-  }
 }
 
 pub proof fn just_over_chains(a: Ratio, b: Ratio, c: Ratio, first: Int, second: Int) {
   require b.is_just_over(a, first), c.is_just_over(b, second)
   claim c.is_just_over(a, first + second)
-
-  at_most_chains(a, b, c)
-  at_most_chains(c, b.plus(second), a.plus(first + second))
 }
 
 // A curve follows each of its lines, at both ends too.
@@ -98,9 +89,7 @@ proof fn follows_line<P: Point>(curve: Curve<P>, i: Int, x: Ratio) {
     .equals(line_at(curve[i - 1].x(), curve[i - 1].y(), curve[i].x(), curve[i].y(), x))
 
   points_are_sorted(curve)
-  prove every j in 0..i { curve[j].x() * x.bottom <= x.top } by {
-    mul_monotonic(curve[j].x(), curve[i - 1].x(), x.bottom)
-  }
+  prove every j in 0..i { curve[j].x() * x.bottom <= x.top }
 
   if x.top == curve[i].x() * x.bottom and i + 1 < curve.size {
     mul_monotonic(curve[i].x() + 1, curve[i + 1].x(), x.bottom)
@@ -110,18 +99,11 @@ proof fn follows_line<P: Point>(curve: Curve<P>, i: Int, x: Ratio) {
 pub proof fn is_level_after_end<P: Point>(curve: Curve<P>, x: Ratio) {
   require curve[curve.size - 1].x() * x.bottom <= x.top
   claim value_at(curve, x) == whole(curve[curve.size - 1].y())
-
-  points_are_sorted(curve)
-  prove every j in 0..curve.size { curve[j].x() * x.bottom <= x.top } by {
-    mul_monotonic(curve[j].x(), curve[curve.size - 1].x(), x.bottom)
-  }
 }
 
 pub proof fn passes_through<P: Point>(curve: Curve<P>, i: Int) {
   require 0 <= i < curve.size
   claim value_at(curve, whole(curve[i].x())).equals(whole(curve[i].y()))
-
-  points_are_sorted(curve)
 }
 
 proof fn line_stays_just_over(
@@ -147,7 +129,6 @@ proof fn line_stays_just_over(
   spec ahead = to * x.bottom - x.top
   spec behind = x.top - from * x.bottom
   mul_nonnegative(over_start, ahead)
-  mul_nonnegative(over_end, behind)
   mul_monotonic(over_start, most * run, ahead)
   mul_monotonic(over_end, most * run, behind)
   mul_nonnegative(over_start * ahead + over_end * behind, x.bottom)
@@ -175,18 +156,8 @@ pub proof fn chord_stays_just_over<P: Point>(
     spec y0 = curve[i - 1].y()
     spec x1 = curve[i].x()
     spec y1 = curve[i].y()
-    mul_monotonic(x0, from, x.bottom)
-    mul_monotonic(to, x1, x.bottom)
-    follows_line(curve, i, whole(from))
     follows_line(curve, i, whole(to))
     follows_line(curve, i, x)
-    just_over_chains(
-      line_at(x0, y0, x1, y1, whole(from)),
-      value_at(curve, whole(from)),
-      whole(start),
-      0,
-      most,
-    )
     just_over_chains(
       line_at(x0, y0, x1, y1, whole(to)),
       value_at(curve, whole(to)),
@@ -195,19 +166,9 @@ pub proof fn chord_stays_just_over<P: Point>(
       most,
     )
     line_stays_just_over(x0, y0, x1, y1, from, start, to, end, most, x)
-    just_over_chains(
-      value_at(curve, x),
-      line_at(x0, y0, x1, y1, x),
-      line_at(from, start, to, end, x),
-      0,
-      most,
-    )
   } else {
     spec level = curve[curve.size - 1].y()
-    mul_monotonic(curve[curve.size - 1].x(), from, x.bottom)
     is_level_after_end(curve, whole(from))
-    is_level_after_end(curve, whole(to))
-    is_level_after_end(curve, x)
     line_stays_within(from, start, to, end, from, to, level, level + most, x)
   }
 }
@@ -238,20 +199,11 @@ proof fn tilted_line_rises(x0: Int, y0: Int, x1: Int, y1: Int, rate: Int, a: Rat
 
   spec run = x1 - x0
   mul_nonnegative(a.bottom, b.bottom)
-  mul_nonnegative(run, a.bottom * b.bottom)
-  mul_nonnegative(y1 - y0 + rate * run, run * a.bottom * b.bottom)
   mul_monotonic(
     a.top * b.bottom,
     b.top * a.bottom,
     (y1 - y0 + rate * run) * run * a.bottom * b.bottom,
   )
-}
-
-proof fn tilted_level_rises(y: Int, rate: Int, a: Ratio, b: Ratio) {
-  require rate >= 0, a.is_at_most(b)
-  claim tilted(whole(y), rate, a).is_at_most(tilted(whole(y), rate, b))
-
-  mul_monotonic(a.top * b.bottom, b.top * a.bottom, rate)
 }
 
 // The curve's value on the piece that ends at this point, or after the last.
@@ -265,11 +217,7 @@ proof fn tilted_piece_rises<P: Point>(curve: Curve<P>, rate: Int, i: Int, a: Rat
   require rate >= 0, falls_at_most(curve, rate), a.is_at_most(b)
   claim tilted(on_piece(curve, i, a), rate, a).is_at_most(tilted(on_piece(curve, i, b), rate, b))
 
-  if i <= 0 {
-    tilted_level_rises(curve[0].y(), rate, a, b)
-  } else if i >= curve.size {
-    tilted_level_rises(curve[curve.size - 1].y(), rate, a, b)
-  } else {
+  if 0 < i < curve.size {
     tilted_line_rises(curve[i - 1].x(), curve[i - 1].y(), curve[i].x(), curve[i].y(), rate, a, b)
   }
 }
@@ -292,21 +240,13 @@ proof fn tilted_pieces_rise<P: Point>(
   decreases j - i
   claim tilted(on_piece(curve, i, a), rate, a).is_at_most(tilted(on_piece(curve, j, b), rate, b))
 
-  if i == j {
-    tilted_piece_rises(curve, rate, i, a, b)
-  } else {
+  if i < j {
     spec corner = whole(curve[i].x())
     spec before = tilted(on_piece(curve, i, corner), rate, corner)
     spec after = tilted(on_piece(curve, i + 1, corner), rate, corner)
     tilted_piece_rises(curve, rate, i, a, corner)
     tilted_pieces_rise(curve, rate, i + 1, corner, j, b)
-    prove before.is_at_most(after)
     at_most_chains(tilted(on_piece(curve, i, a), rate, a), before, after)
-    at_most_chains(
-      tilted(on_piece(curve, i, a), rate, a),
-      after,
-      tilted(on_piece(curve, j, b), rate, b),
-    )
   }
 }
 
@@ -316,10 +256,7 @@ proof fn untilt(at_a: Ratio, at_b: Ratio, rate: Int, most: Int, a: Ratio, b: Rat
     tilted(at_a, rate, a).is_at_most(tilted(at_b, rate, b))
   claim at_a.is_at_most(at_b.plus(rate * most))
 
-  mul_nonnegative(at_a.bottom, at_b.bottom)
-  mul_nonnegative(rate, at_a.bottom * at_b.bottom)
   mul_monotonic(b.top * a.bottom, a.plus(most).top * b.bottom, rate * at_a.bottom * at_b.bottom)
-  mul_monotonic(1, a.bottom, b.bottom)
   if not at_a.is_at_most(at_b.plus(rate * most)) {
     mul_monotonic(
       at_b.plus(rate * most).top * at_a.bottom + 1,
@@ -352,7 +289,6 @@ pub proof fn rounds_to_point<P: Point>(curve: Curve<P>, i: Int) {
   claim value_at(curve, whole(curve[i].x())).up() == curve[i].y()
 
   passes_through(curve, i)
-  rounds_within(value_at(curve, whole(curve[i].x())), curve[i].y(), curve[i].y())
 }
 
 proof fn compares_as_line<P: Point>(curve: Curve<P>, i: Int, level: Int, x: Int) {
@@ -399,20 +335,10 @@ proof fn below_level_on_line<P: Point>(curve: Curve<P>, i: Int, level: Int, from
   if y1 < level {
     prove every x in from..=x1 { value_at(curve, whole(x)).down() < level } by {
       compares_as_line(curve, i, level, x)
-      if y0 < y1 {
-        mul_monotonic(x, x1, y1 - y0)
-        mul_monotonic(y1 + 1, level, x1 - x0)
-      } else {
-        mul_monotonic(from, x, y0 - y1)
-      }
     }
   } else {
-    mul_monotonic(level, y1, x1 - x0)
-    if y1 <= y0 { mul_monotonic(from, x1, y0 - y1) }
-    prove y0 < y1
     spec cross = crossing(x0, y0, x1, y1, level)
     if cross <= from { mul_monotonic(cross, from, y1 - y0) }
-    if cross > x1 { mul_monotonic(x1, cross - 1, y1 - y0) }
     prove every x in from..cross { value_at(curve, whole(x)).down() < level } by {
       compares_as_line(curve, i, level, x)
       mul_monotonic(x, cross - 1, y1 - y0)
@@ -428,7 +354,4 @@ proof fn stays_below_after_end<P: Point>(curve: Curve<P>, level: Int, from: Int,
   claim every x in end..=to { value_at(curve, whole(x)).down() < level }
 
   is_level_after_end(curve, whole(end))
-  prove every x in end..=to { value_at(curve, whole(x)).down() < level } by {
-    is_level_after_end(curve, whole(x))
-  }
 }

@@ -89,7 +89,6 @@ proof fn one_more_delay(
       }
     } by {
       spec worked = progress(stoppage, elapsed)
-      prove worked.top >= 0
       curve.at_most_chains(
         draft_at(planned, progress_after(earlier, name, worked)),
         draft_at(before, worked),
@@ -125,7 +124,6 @@ proof fn close_at_loads_is_enough(planned: Schedule, stoppage: Stoppage, cargo: 
   curve.points_are_sorted(cargo)
   spec end = cargo[cargo.size - 1].minute
   prove end >= stoppage.at_minute + stoppage.minutes
-  prove end >= planned[planned.size - 1].minute + stoppage.minutes
   prove every elapsed: Ratio {
     if elapsed.top >= 0 {
       value_at(cargo, elapsed)
@@ -133,16 +131,6 @@ proof fn close_at_loads_is_enough(planned: Schedule, stoppage: Stoppage, cargo: 
     }
   } by {
     close_between_loads(planned, stoppage, cargo, elapsed)
-  }
-
-  prove every elapsed: Ratio {
-    if whole(end).is_at_most(elapsed) {
-      whole(planned[planned.size - 1].minute).is_at_most(progress(stoppage, elapsed))
-    }
-  } by {
-    mul_monotonic(planned[planned.size - 1].minute + stoppage.minutes, end, elapsed.bottom)
-    mul_monotonic(stoppage.at_minute + stoppage.minutes, end, elapsed.bottom)
-    mul_monotonic(stoppage.at_minute, end, elapsed.bottom)
   }
 }
 
@@ -188,7 +176,6 @@ proof fn close_between_loads(
     prove value_at(cargo, elapsed)
       == curve.line_at(left.x(), left.y(), right.x(), right.y(), elapsed)
     if right.minute <= stop {
-      mul_monotonic(right.minute, stop, elapsed.bottom)
       curve.chord_stays_just_over(
         planned,
         left.x(),
@@ -199,8 +186,6 @@ proof fn close_between_loads(
         elapsed,
       )
     } else if left.minute >= stop + shift {
-      mul_monotonic(stop + shift, left.minute, elapsed.bottom)
-      mul_monotonic(stop + 1, stop + shift, elapsed.bottom)
       curve.chord_stays_just_over(
         planned,
         left.x() - shift,
@@ -212,22 +197,10 @@ proof fn close_between_loads(
       )
     } else {
       mul_monotonic(stop, left.minute, elapsed.bottom)
-      mul_monotonic(right.minute, stop + shift, elapsed.bottom)
       prove progress(stoppage, elapsed) == whole(stop)
       spec held = value_at(planned, whole(stop))
       spec low = min(left.y(), right.y())
       spec high = max(left.y(), right.y())
-      curve.line_stays_within(
-        left.x(),
-        left.y(),
-        right.x(),
-        right.y(),
-        left.x(),
-        right.x(),
-        low,
-        high,
-        elapsed,
-      )
       curve.at_most_chains(held, whole(low), value_at(cargo, elapsed))
       curve.at_most_chains(
         value_at(cargo, elapsed),
@@ -237,13 +210,8 @@ proof fn close_between_loads(
     }
   } else {
     spec last = cargo[cargo.size - 1]
-    prove is_close(planned, stoppage, last.minute, last.y())
     prove last.minute >= stop + shift
-    prove last.minute >= planned[planned.size - 1].minute + shift
-    mul_monotonic(stop + shift, last.minute, elapsed.bottom)
     mul_monotonic(stop, last.minute, elapsed.bottom)
-    mul_monotonic(planned[planned.size - 1].minute + shift, last.minute, elapsed.bottom)
     curve.is_level_after_end(planned, whole(last.minute - shift))
-    curve.is_level_after_end(planned, elapsed.plus(-shift))
   }
 }

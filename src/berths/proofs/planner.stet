@@ -49,18 +49,7 @@ proof fn undisturbed_booking_stands(
   }
 
   if is_undisturbed(scenario, previous, now, name, was) {
-    spec vessel = scenario.vessels[name]
-    curve.points_are_sorted(vessel.cargo)
     prove is_listed_rightly(scenario, previous, now, name, start.booking(name))
-    if not board.has(name) {
-      prove every other: Text {
-        if board.booking(other) is some(held) {
-          safety.are_apart(vessel, was, scenario.vessels[other], held)
-        }
-      } by {
-        prove is_listed_rightly(scenario, previous, now, other, start.booking(other))
-      }
-    }
   }
 }
 

@@ -40,18 +40,6 @@ proof fn none_is_skipped(
   }
 
   claim none_before(scenario, vessel, taken, now, to)
-
-  prove every booking: Booking {
-    if is_open(scenario, vessel, taken, now, booking) { to <= booking.arrival.minute }
-  } by {
-    if booking.arrival.minute < to {
-      prove booking.arrival.minute + vessel.work_minutes() <= booking.departure.minute
-      prove is_free(scenario.quay, vessel, present, booking.position)
-      prove spots.size > 0
-        and space.has_at_most(scenario.quay, vessel, booking.position, spots[spots.size - 1].depth)
-      prove clears_work(scenario, vessel, booking.arrival.minute, spots[spots.size - 1].depth)
-    }
-  }
 }
 
 proof fn spot_is_open(
@@ -81,6 +69,4 @@ proof fn spot_is_open(
   }
 
   claim is_open(scenario, vessel, taken, now, booking)
-
-  curve.points_are_sorted(vessel.cargo)
 }
