@@ -45,7 +45,7 @@ def scenario(ships, tide_minutes, arrival_minutes):
 
 def save(name, value):
     with open(name, "w") as file:
-        json.dump(value, file)
+        file.write(json.dumps(value))
 
 
 def run(*arguments, exit_code):
@@ -57,7 +57,7 @@ def run(*arguments, exit_code):
 
 
 def minute_of(text):
-    moment = datetime.datetime.strptime(text, "%Y-%m-%dT%H:%M:%SZ")
+    moment = datetime.datetime.fromisoformat(text.removesuffix("Z"))
     return (moment - datetime.datetime(2027, 1, 1)) // datetime.timedelta(minutes=1)
 
 
@@ -74,8 +74,11 @@ def along(rows, x_name, y_name):
     return value
 
 
-def audit(port, delays, plan):
-    """Judges the printed plan from the files alone, since the proofs don't cover reading them."""
+def audit(port, delays, plan, afloat):
+    """Judges the printed plan from the files alone, since the proofs don't cover reading them.
+
+    `afloat` has the stays whose water was checked in an earlier plan, which needn't be again.
+    """
     assert sorted([*plan["bookings"], *plan["refused"]]) == sorted(port["vessels"])
     tide = along([{**row, "time": minute_of(row["time"])} for row in port["tide"]], "time", "height")
     present = []
@@ -91,6 +94,11 @@ def audit(port, delays, plan):
         stoppages = [delay for delay in reversed(delays) if delay["vessel"] == name]
         work = ship["cargo"][-1]["minute"] + sum(stop["minutes"] for stop in stoppages)
         assert arrival >= minute_of(ship["earliest_arrival"]) and departure == arrival + work, name
+
+        stay = (name, stern, arrival, departure, len(stoppages))
+        if stay in afloat:
+            continue
+        afloat.add(stay)
 
         depth = min(s["depth"] for s in port["quay"] if s["from"] < bow and stern < s["to"])
         weight = along(ship["cargo"], "minute", "tonnes")
@@ -110,7 +118,8 @@ def exercise(name, port):
     assert plan["bookings"]
     save("plan", plan)
     run("check", name, "plan", exit_code=0)
-    audit(port, [], plan)
+    afloat = set()
+    audit(port, [], plan, afloat)
 
     # The second replan starts from the first, when some of the ships have come.
     delays = []
@@ -125,7 +134,7 @@ def exercise(name, port):
         mended = json.loads(mended)
         save("plan", mended)
         run("check", name, "plan", "--delays", "delays", exit_code=0)
-        audit(port, delays, mended)
+        audit(port, delays, mended, afloat)
         for ship in plan["bookings"].keys() - coming:
             assert mended["bookings"][ship] == plan["bookings"][ship], ship
         plan = mended
