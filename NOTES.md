@@ -10,6 +10,10 @@
   and by how much. A person has to change its cargo schedule, since the planner can't move it.
 - **Is a long gap between two tide predictions "beyond the tide data"?** No. Only times before the
   first and after the last are, as the spec gives no longest gap. A missing day is bridged by a line.
+- **Can a ship be reported `late` after it has come?** No. `late` means that it hasn't come, so a replan
+  books it afresh, even if `until` has passed. If it has come, put its real arrival in the plan.
+- **May a draft table fall as the weight rises?** Yes, since trim can do that. Rounding a stoppage's
+  weight up isn't the safe side then, so the table is deepened a little. See the last rule below.
 
 ## Rules that must always hold
 1. Two ships that are there at the same time never overlap, clearances included.
@@ -21,6 +25,7 @@
 5. No ship is forgotten. Each gets a berth, or is refused with a true reason, and only if there's
    no safe berth left for it.
 6. Replanning never moves a ship that's already alongside, and never books one in the past.
+7. No delay makes a ship seem to have less draft than it will.
 
 ## Other rules
 - In each minute, a ship's deepest draft is set against the lowest tide, and both are rounded to the
@@ -37,7 +42,8 @@
   scenario. A ship that's taken out loses its booking, but replanning fails if it's still alongside.
 - A replan keeps each other booking that's still safe, and of two that clash, the earlier. It moves a
   safe one only for a delayed, displaced or new ship that would otherwise be refused. A ship that had a
-  booking never loses it to one that had none, and one that was refused before only gets room that's free.
+  booking never loses it to one that had none, and one that was refused before only gets free room.
 - Stoppages apply in order, each to the schedule that the earlier ones left. The weight during one is
   rounded up to a kilogram. If that changes it, and the ship's draft table falls anywhere as the
-  weight rises, the table is deepened by its steepest fall per kilogram: 1 mm for a real ship.
+  weight rises, the table is deepened by its steepest fall per kilogram: 1 mm for a real ship. The
+  delay is refused if that takes a draft over 1,000 km.

@@ -71,12 +71,16 @@ fn main() {
 ```
 
 Ships are served in the order that they can arrive. Each gets its earliest safe minute, in the
-shallowest spot that will do. One that would be refused jumps the queue if all the ships in its way can
+shallowest of the spots tried that will do. One that would be refused jumps the queue if all the ships in its way can
 go elsewhere. That's a good plan, but not always the one that fits the most ships. A year of six-minute
 tides and 4,000 ships takes about 3 seconds.
 
 ## How sure it is
-**Proved,** with the definitions in src/berths/safety.stet. In any plan that the checker passes:
+The proofs are of the library, for any scenario and for calls that return. Each names its
+definitions, which are in src/berths/.
+
+**Proved of a plan that the checker passes,** and of each that `make_plan` or `replan` returns
+(safety.stet):
 - Two ships that are there at the same time never overlap, clearances included.
 - Each ship has its draft plus the margin under its whole hull, on arrival, on departure and at every
   moment between. That's in exact fractions of a minute, for the straight lines described above.
@@ -85,11 +89,39 @@ tides and 4,000 ships takes about 3 seconds.
 - No ship comes before it can, or leaves before its work is done.
 - Each ship is either booked or refused.
 
-**Checked on every call.** `make_plan` and `replan` put their answer through that checker. `replan` also
-checks that ships which have arrived keep their place and arrival, and that no other is booked in the
-past. It's proved that neither returns a plan that fails those checks. They would panic instead.
+**Proved of refusals** (allowed.stet, refusals.stet). A booking is *allowed* if it keeps those rules
+with its water judged a minute at a time, on the safe side, as NOTES.md describes. So one that clears
+by less than a minute's change may be safe, and not allowed.
+- The checker passes each plan whose bookings are allowed, and that names just the scenario's ships,
+  each once. The planner still runs it on every answer, and it never finds a fault there.
+- The search for one ship's berth finds the earliest allowed one, at any millimetre of the quay.
+- A ship is refused only if no allowed berth is left for it among the plan's bookings, and its reason
+  is true. In a replan, that's from `now` on. Some other plan might still have fitted it in.
 
-**Only tested.** Against a brute-force model, on random ports: that the checker accepts safe plans,
-that the search finds the earliest berth, that a ship is refused only if no berth is left for it
-among the others, and that its reason is true. By examples: applying delays, which bookings a replan
-keeps, reading and writing the files, and speed.
+**Proved of delays** (exact_delays.stet):
+- A late ship's earliest arrival becomes the latest time that was given for it.
+- After stoppages, the schedule's weight is at every moment no less than the exact one, and at most a
+  kilogram more for each stoppage. The schedule doesn't end before the work does.
+- No delay makes a ship seem to have less draft than it will, whatever the shape of its draft table.
+- Delays change nothing but a ship's earliest arrival, its schedule and, after a stoppage, its drafts.
+
+**Proved of a replan** (past.stet). It has to take the old plan's word for which ships have arrived:
+those booked until `now`, unless the scenario says that they couldn't come by then.
+- Each of those keeps its place and arrival, and stays until it was to leave or its work is done. No
+  other ship is sent into it, and none is booked in the past.
+- It gives up only if no allowed plan could leave those ships where they are.
+- A ship keeps a berth, though it may be moved, if its booking is still allowed and clashes with no
+  other that begins as early.
+- If all the old bookings are still allowed and no ship is new, none of them changes.
+
+**Only tested.**
+- On random ports, most of them replanned several times over: which of two clashing bookings stands,
+  that a safe one is moved only for a ship that would otherwise be refused, and that a ship with a
+  booking never loses it to one that had none.
+- Against a plain model: that a stoppage adds no more time, weight or draft than it has to, and that
+  weights, times and heights go into the straight lines in the right units.
+- By examples: the order in which ships are served, jumping the queue, preferring shallow water,
+  which problems the checker names, and which delays are refused.
+- Reading and writing the files, and the exit codes. test/large.py also audits the built program's
+  plans for thousands of ships from the files alone.
+- That calls end, and don't panic. Speed is measured by test/large.py, which sets no limit on it.

@@ -11,7 +11,7 @@ import ./water { first_afloat_arrival, first_shortfall, knows_draft }
 
 part proofs/search
 
-// Returns the earliest safe booking from `now` on, if there's any.
+// Returns the earliest allowed booking from `now` on, if there's any.
 pub fn find_berth(
   scenario: Scenario,
   vessel: Vessel,
