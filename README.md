@@ -111,7 +111,7 @@ those booked until `now`, unless the scenario says that they couldn't come by th
   other ship is sent into it, and none is booked in the past.
 - It gives up only if no allowed plan could leave those ships where they are.
 - A ship keeps a berth, though it may be moved, if its booking is still allowed and clashes with no
-  other that begins as early.
+  other that begins as early. A ship that has arrived counts for as long as it stays on.
 - If all the old bookings are still allowed and no ship is new, none of them changes.
 
 **Only tested.**
