@@ -84,6 +84,19 @@ test "check shows what delays do to a plan" with scenarios {
   })
 }
 
+test "an option that's given twice is refused, so no file of delays is dropped" with scenarios {
+  with_tool(() => {
+    write_file("plan", run_command("plan port").stdout)
+    write_file("later", "[]")
+    command = each("plan port", "check port plan", "replan port plan --now 2027-01-06T06:00:00Z")
+    twice = rejected("--delays was given twice (see --help)")
+    expect run_command("{command} --delays delays --delays later") == twice
+    expect run_command("--delays delays {command} --delays later") == twice
+    expect run_command("replan port plan --now 2027-01-06T06:00:00Z --now 2027-01-06T00:00:00Z")
+      == rejected("--now was given twice (see --help)")
+  })
+}
+
 test "replan prints a plan that's safe with the delays" with scenarios {
   with_tool(() => {
     write_file("plan", run_command("plan port").stdout)
