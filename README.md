@@ -41,7 +41,7 @@ stern. The bow points to the quay's higher marks. `refused` gives each other shi
 
 **Delays** are a list. A ship is `late` `until` a time, or has a `stoppage` of its cargo work, which
 starts `at_minute` of its schedule and lasts some `minutes`. They aren't saved in the plan, so pass
-all the delays so far to each later command.
+all the delays so far, in one file, to each later command.
 
 ## The library
 It's the folder src/berths/, which does no input or output. From a file in src/:

@@ -94,7 +94,8 @@ fn complain(message: Str) {
 }
 
 fn main() -> u8 {
-  options = cli.read<Options>("berth") catch e { return cli.report(e) }
+  // Otherwise only the last --delays would count.
+  options = cli.read<Options>("berth", reject_repeats: true) catch e { return cli.report(e) }
   run(options) catch failure {
     match failure {
       :bad_input(message) => {
