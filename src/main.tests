@@ -116,6 +116,16 @@ test "replan prints a plan that's safe with the delays" with scenarios {
   })
 }
 
+test "a ship that has missed its last tide isn't told that no tide would ever do" with scenarios {
+  with_tool(() => {
+    write_file("plan", run_command("plan port").stdout)
+    write_file("late", `[{"type": "late", "vessel": "Aurora", "until": "2027-01-07T12:00:00Z"}]`)
+    mended = run_command("replan port plan --delays late --now 2027-01-06T01:00:00Z")
+    expect mended.stderr.lines()[0]
+      == "berth: Aurora is refused: from when it can come until the tide data ends, no place keeps it afloat, even on an empty quay"
+  })
+}
+
 test "replan prints no plan if a ship alongside isn't safe" with scenarios {
   stderr = """
     berth: no plan is safe, because of ships that have already arrived
