@@ -1,6 +1,6 @@
 import random
 import ./model
-import ./samples { booking_of, calm_port, coaster, drafts_of, quay_of, tide_of }
+import ./samples { at, booking_of, calm_port, coaster, drafts_of, quay_of, tide_of }
 
 fn among(port: Scenario, others: [Booking]) -> Booking? {
   find_berth(port, coaster(), others.map(other => Footprint(coaster(), other)), 0)
@@ -59,6 +59,24 @@ test "the search finds a safe berth as early as the model does, or neither finds
     if found is some(booking) {
       expect model.allows(port, vessel, booking, others)
       others[name] = booking
+    }
+  }
+}
+
+test "a reason that wouldn't hold for an earlier arrival says so" (seed: u64) {
+  var rng = random.new(seed), others = Map<Text, Booking>()
+  port = model.busy_port(edit rng)
+  for name, vessel in port.vessels {
+    now = rng.below(60)
+    taken = others.map((other, booking) => Footprint(port.vessels[other], booking))
+    if find_berth(port, vessel, taken, now) is some(booking) {
+      others[name] = booking
+      continue
+    }
+
+    given = explain_refusal(port, vessel, now)
+    if given != model.refusal(port, Vessel { ..vessel, earliest_arrival: at(0) }, others, 0) {
+      expect given.reason.contains("from when it can come")
     }
   }
 }
