@@ -44,7 +44,7 @@ test "a file that can't be used is named, with the place of the mistake" with sc
   })
 }
 
-const goliath_refused = "berth: Goliath is refused: no place and tide in the data keeps it afloat, even on an empty quay\n"
+const goliath_refused = "berth: Goliath is refused: from when it can come until the tide data ends, no place keeps it afloat, even on an empty quay\n"
 
 test "plan prints a plan that check accepts, and says why a ship is refused" with scenarios {
   with_tool(() => {

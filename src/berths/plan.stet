@@ -13,7 +13,7 @@ pub data Booking { position: Distance, arrival: Time, departure: Time }
 pub table Refusal  | reason: Str {
   too_long         | "with its clearances, it's longer than the quay"
   draft_unknown    | "its draft table doesn't reach every weight in its cargo schedule"
-  beyond_tide_data | "its stay can't fit within the tide data"
-  too_deep         | "no place and tide in the data keeps it afloat, even on an empty quay"
-  no_room          | "other ships take every place and time that's safe for it, until the tide data ends"
+  beyond_tide_data | "from when it can come, its stay can't fit within the tide data"
+  too_deep         | "from when it can come until the tide data ends, no place keeps it afloat, even on an empty quay"
+  no_room          | "from when it can come until the tide data ends, other ships take every place that's safe for it"
 }
