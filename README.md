@@ -44,17 +44,14 @@ starts `at_minute` of its schedule and lasts some `minutes`. They aren't saved i
 all the delays so far, in one file, to each later command.
 
 ## The library
-It's the folder src/berths/, which does no input or output. From a file in src/:
+berths.stet lists what it offers. It does no input or output. In your own project, run
+`stet add DIR port/berths`, where DIR is this folder, and then:
 
 ```stet
 import json
-import ./berths/checker { check_plan }
-import ./berths/delays { Late, with_delays }
-import ./berths/planner { make_plan, replan }
-import ./berths/scenario { Scenario }
-import ./berths/units { Time }
+import port/berths { Late, Scenario, Time, check_plan, make_plan, replan, with_delays }
 
-const port_file: Str = embed "../examples/scenario.json"
+const port_file: Str = embed "scenario.json"
 
 fn main() {
   port = json.decode_strict<Scenario>(port_file)

@@ -1,15 +1,10 @@
-// The command `berth`, which runs the library in berths/ on JSON files.
+// The command `berth`, which runs the library on JSON files.
 
+import berths { Delay, Plan, Scenario, Time, check_plan, make_plan, replan, with_delays }
 import cli
 import io
 import json { Json }
 import printf
-import ./berths/checker { check_plan }
-import ./berths/delays { Delay, with_delays }
-import ./berths/plan { Plan }
-import ./berths/planner { make_plan, replan }
-import ./berths/scenario { Scenario }
-import ./berths/units { Time }
 
 // Gives ships a place and a time along a tidal quay.
 data Options {
