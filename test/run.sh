@@ -19,6 +19,13 @@ expect_text() {
   grep -qF -- "$2" "$1" || { echo "expected '$2' in $1, but got: $(cat "$1")"; exit 1; }
 }
 
+expect_lost_output() {
+  code=0
+  "$PROGRAM" "$@" > /dev/full 2> err || code=$?
+  [ "$code" = 3 ] || { echo "$*: expected exit code 3 on a full disk, but got $code"; exit 1; }
+  expect_text err 'output was lost'
+}
+
 expect_exit 1 check "$examples/scenario.json" "$examples/handmade.json"
 expect_text out 'Dunlin overlaps Aurora'
 
@@ -32,10 +39,15 @@ mv out new.json
 expect_exit 0 check "$examples/scenario.json" new.json --delays "$examples/delays.json"
 expect_text out 'The plan is safe: 4 booked, 1 refused.'
 
-code=0
-"$PROGRAM" plan "$examples/scenario.json" > /dev/full 2> err || code=$?
-[ "$code" = 3 ] || { echo "expected exit code 3 on a full disk, but got $code"; exit 1; }
-expect_text err 'output was lost'
+expect_lost_output plan "$examples/scenario.json"
+expect_lost_output check "$examples/scenario.json" plan.json
+expect_lost_output check "$examples/scenario.json" "$examples/handmade.json"
+expect_lost_output replan "$examples/scenario.json" plan.json --now 2027-01-06T06:00:00Z
+expect_lost_output --help
+
+expect_exit 0 replan --help
+expect_text out 'usage: berth replan'
+expect_text out '--now TIME'
 
 expect_exit 2 check missing missing
 expect_text err 'no such file or folder'
