@@ -75,7 +75,14 @@ fn mend(scenario: Scenario, previous: Plan, now: Time) -> u8 {
   print_plan(plan)
 }
 
-fn run(options: Options) -> u8 {
+fn run() -> u8 {
+  // If an option could be repeated, only the last --delays would count.
+  options = cli.read<Options>("berth", reject_repeats: true, prints_help: false) catch e {
+    if e.reason != :help { return cli.report(e) }
+    for line in e.help { print("{line}") }
+    return 0
+  }
+
   match options.command {
     :plan(scenario) => print_plan(make_plan(read_scenario(scenario, options.delays)))
     :check(scenario, plan) => check(read_scenario(scenario, options.delays), read<Plan>(plan))
@@ -89,9 +96,7 @@ fn complain(message: Str) {
 }
 
 fn main() -> u8 {
-  // Otherwise only the last --delays would count.
-  options = cli.read<Options>("berth", reject_repeats: true) catch e { return cli.report(e) }
-  run(options) catch failure {
+  run() catch failure {
     match failure {
       :bad_input(message) => {
         complain(message)
