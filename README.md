@@ -28,7 +28,8 @@ to a million. Times are whole minutes with a zone, as in `2027-01-06T08:30:00Z`.
 **A scenario** has:
 - `quay`: sections that follow each other, each with its least `depth` below the tide's datum.
 - `tide`: predicted heights, in order of time. The tide is taken to follow a straight line from each
-  to the next, so give them at least hourly, with the low waters and with no gaps.
+  to the next, so give them at least hourly, with the low waters and with no gaps. A gap isn't
+  noticed, and a low water that falls in one isn't checked.
 - `margin`: the least water under any keel.
 - `vessels`, by name. Each has a `length`, a `stern_clearance`, a `bow_clearance` and an
   `earliest_arrival`. Its `cargo` is the weight aboard at some minutes after it arrives, from minute 0
@@ -41,7 +42,9 @@ stern. The bow points to the quay's higher marks. `refused` gives each other shi
 
 **Delays** are a list. A ship is `late` `until` a time, or has a `stoppage` of its cargo work, which
 starts `at_minute` of its schedule and lasts some `minutes`. They aren't saved in the plan, so pass
-all the delays so far, in one file, to each later command.
+all the delays so far, in one file, to each later command. `late` means that the ship hasn't come, so
+a replan may give its place to another. Once it has tied up, put its real arrival in the plan, and
+take out any `late` that runs past that.
 
 ## The library
 berths.stet lists what it offers. It does no input or output. In your own project, run
@@ -93,7 +96,8 @@ by less than a minute's change may be safe, and not allowed.
   each once. The planner still runs it on every answer, and it never finds a fault there.
 - The search for one ship's berth finds the earliest allowed one, at any millimetre of the quay.
 - A ship is refused only if no allowed berth is left for it among the plan's bookings, and its reason
-  is true. In a replan, that's from `now` on. Some other plan might still have fitted it in.
+  is true. Both count only the time from its earliest arrival, and in a replan from `now`. Some
+  other plan might still have fitted it in.
 
 **Proved of delays** (exact_delays.stet):
 - A late ship's earliest arrival becomes the latest time that was given for it.
@@ -119,6 +123,7 @@ those booked until `now`, unless the scenario says that they couldn't come by th
   weights, times and heights go into the straight lines in the right units.
 - By examples: the order in which ships are served, jumping the queue, preferring shallow water,
   which problems the checker names, and which delays are refused.
-- Reading and writing the files, and the exit codes. test/large.py also audits the built program's
-  plans for thousands of ships from the files alone.
+- Reading and writing the files, the options, the wording of reasons, and the exit codes.
+  test/large.py also audits the built program's plans for thousands of ships from the files alone.
+- That another project can add the library and run the example above.
 - That calls end, and don't panic. Speed is measured by test/large.py, which sets no limit on it.
