@@ -138,6 +138,47 @@ test "replan prints no plan if a ship alongside isn't safe" with scenarios {
   })
 }
 
+fn gap_in(file: Str, from: Str, to: Str) -> CommandResult {
+  rejected(
+    "{file}: tide: must have predictions at most 60 minutes apart, but has none between {from} and {to}"
+  )
+}
+
+test "no command gives an answer if predictions are missing from the tide data" with scenarios {
+  missing = List.filled_by(9, i => `{"time": "2027-01-06T` + (4 + i).zero_pad(2))
+  lines = port_file.lines().filter(line => not missing.any(start => line.contains(start)))
+  with_tool(() => {
+    write_file("plan", run_command("plan port").stdout)
+    write_file("gap", lines.join("\n"))
+    command = each("plan gap", "check gap plan", "replan gap plan --now 2027-01-06T06:00:00Z")
+    expect run_command(command) == gap_in("gap", "2027-01-06T03:00:00Z", "2027-01-06T13:00:00Z")
+  })
+}
+
+// Each booking as "name position arrival departure", with its times from the day of the month on.
+fn stays(printed: CommandResult) -> List<Text> {
+  json.decode<Plan>(printed.stdout).bookings.map((name, stay) => {
+    "{name} {stay.position} {stay.arrival} {stay.departure}"
+      .replace(".000", "")
+      .replace("2027-01-", "")
+      .replace(":00Z", "")
+  })
+}
+
+test "predictions may be 60 minutes apart, but not 61, even where no ship stays" with scenarios {
+  with_tool(() => {
+    expect stays(run_command("plan port")) == [
+      "Bittern 10 06T01:00 06T08:00",
+      "Aurora 160 06T02:46 06T11:46",
+      "Corvus 160 06T11:47 06T21:47",
+      "Dunlin 355 06T11:47 06T17:47",
+    ]
+
+    write_file("gap", port_file.replace("2027-01-08T00:00", "2027-01-08T00:01"))
+    expect run_command("plan gap") == gap_in("gap", "2027-01-07T23:00:00Z", "2027-01-08T00:01:00Z")
+  })
+}
+
 test "any plan reads back as it was printed" (plan: Plan) {
   expect json.decode_strict<Plan>(json.pretty(json.encode(plan))) == plan
 }
