@@ -179,6 +179,37 @@ test "predictions may be 60 minutes apart, but not 61, even where no ship stays"
   })
 }
 
+type Step = Int where 1 <= it <= 70
+
+test "tide data is refused just if it has a gap, and the first is named" (
+  first: Step,
+  rest: List<Step>,
+) with scenarios {
+  var times: List<Time> = [Time { minute: 0 }], expected: CommandResult? = none
+  for step in [first] + rest {
+    from = times[times.size - 1]
+    to = Time { minute: from.minute + step }
+    if step > 60 and expected is none { expected = gap_in("drawn", "{from}", "{to}") }
+    times.push(to)
+  }
+
+  tide = times.map(time => `{"height": 0, "time": ` + json.encode(time) + `}`).join(", ")
+  port = `{"quay": [{"from": 0, "to": 1, "depth": 1}], "margin": 0, "vessels": {}, "tide": [TIDE]}`.replace(
+    "TIDE",
+    tide,
+  )
+  expect (json.try_decode<Scenario>(port) is none) == (expected is not none)
+  with_tool(() => {
+    write_file("drawn", port)
+    planned = run_command("plan drawn")
+    if expected is some(refusal) {
+      expect planned == refusal
+    } else {
+      expect planned.exit_code == 0
+    }
+  })
+}
+
 test "any plan reads back as it was printed" (plan: Plan) {
   expect json.decode_strict<Plan>(json.pretty(json.encode(plan))) == plan
 }

@@ -25,6 +25,7 @@ pub spec fn is_safe(scenario: Scenario, bookings: Map<Text, Booking>) -> Bool {
 pub spec fn is_safe_alone(scenario: Scenario, vessel: Vessel, booking: Booking) -> Bool {
   has_time(vessel, booking)
     and has_data(scenario, vessel, booking)
+    and has_hourly_tide(scenario)
     and stays_afloat(scenario, vessel, booking)
 }
 
@@ -46,6 +47,13 @@ pub spec fn has_data(scenario: Scenario, vessel: Vessel, booking: Booking) -> Bo
     and every load in vessel.cargo {
       vessel.drafts[0].tonnes <= load.tonnes <= vessel.drafts[vessel.drafts.size - 1].tonnes
     }
+}
+
+// A longer line between two predictions could pass over a low water.
+pub spec fn has_hourly_tide(scenario: Scenario) -> Bool {
+  every i in 1..scenario.tide.size {
+    scenario.tide[i].time.minute - scenario.tide[i - 1].time.minute <= 60
+  }
 }
 
 // Each section under the hull has enough water at each moment of the stay, and not just on the
