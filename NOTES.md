@@ -8,10 +8,6 @@
   on arrival and on departure, so the next comes a minute later at the soonest.
 - **What if a delay will ground a ship that's already alongside?** Replanning fails, and says when
   and by how much. A person has to change its cargo schedule, since the planner can't move it.
-- **Is a long gap between two tide predictions "beyond the tide data"?** No. Only times before the
-  first and after the last are, as the spec gives no longest gap. A missing day is bridged by a line,
-  so a plan that grounds a ship at a missing low water is called safe. The alternative is to refuse
-  tide data with a gap over some limit, which the owner would have to choose.
 - **Can a ship be reported `late` after it has come?** No. `late` until after its booked arrival means
   that it hasn't come, so a replan books it afresh and may give its place away, even if `until` has
   passed. If it has come, put its real arrival in the plan, and take out any `late` that runs past
@@ -28,8 +24,8 @@
 1. Two ships that are there at the same time never overlap, clearances included.
 2. A ship always has its draft plus the margin of water under its whole hull: on arrival, on
    departure and at every moment between.
-3. Nothing counts as safe without data: not a time beyond the tide predictions, a weight beyond the
-   draft table or a place beyond the quay.
+3. Nothing counts as safe without data: not a time beyond the tide predictions, a stay on predictions
+   more than an hour apart, a weight beyond the draft table or a place beyond the quay.
 4. No ship comes before it can, or leaves before its cargo work is done.
 5. No ship is forgotten. Each gets a berth, or is refused with a true reason, and only if there's
    no safe berth left for it.

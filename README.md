@@ -28,8 +28,9 @@ to a million. Times are whole minutes with a zone, as in `2027-01-06T08:30:00Z`.
 **A scenario** has:
 - `quay`: sections that follow each other, each with its least `depth` below the tide's datum.
 - `tide`: predicted heights, in order of time. The tide is taken to follow a straight line from each
-  to the next, so give them at least hourly, with the low waters and with no gaps. A gap isn't
-  noticed, and a low water that falls in one isn't checked.
+  to the next, so two neighbours may be at most 60 minutes apart. A longer gap is bad input wherever
+  it falls, and the command names the first. The real tide can still dip a little below the line
+  between predictions, which the margin has to cover.
 - `margin`: the least water under any keel.
 - `vessels`, by name. Each has a `length`, a `stern_clearance`, a `bow_clearance` and an
   `earliest_arrival`. Its `cargo` is the weight aboard at some minutes after it arrives, from minute 0
@@ -70,6 +71,9 @@ fn main() {
 }
 ```
 
+A `Scenario` can't hold a tide with a gap: reading one fails, `Tide.of` returns none, and building one
+without asking panics. `first_gap` says where it is.
+
 Ships are served in the order that they can arrive. Each gets its earliest safe minute, in the
 shallowest of the spots tried that will do. One that would be refused jumps the queue if all the ships in its way can
 go elsewhere. That's a good plan, but not always the one that fits the most ships. A year of six-minute
@@ -86,6 +90,7 @@ definitions, which are in src/berths/.
   moment between. That's in exact fractions of a minute, for the straight lines described above.
 - Each stay is within the tide data, each scheduled weight within the draft table, and each ship
   within the quay.
+- No two neighbouring predictions are more than 60 minutes apart.
 - No ship comes before it can, or leaves before its work is done.
 - Each ship is either booked or refused.
 
@@ -123,7 +128,8 @@ those booked until `now`, unless the scenario says that they couldn't come by th
   weights, times and heights go into the straight lines in the right units.
 - By examples: the order in which ships are served, jumping the queue, preferring shallow water,
   which problems the checker names, and which delays are refused.
-- Reading and writing the files, the options, the wording of reasons, and the exit codes.
+- Reading and writing the files, the options, the wording of reasons, which gap in the tide data is
+  named, and the exit codes.
   test/large.py also audits the built program's plans for thousands of ships from the files alone.
 - That another project can add the library and run the example above.
 - That calls end, and don't panic. Speed is measured by test/large.py, which sets no limit on it.

@@ -40,10 +40,19 @@ pub fn replan(scenario: Scenario, previous: Plan, now: Time) -> Plan fails Unsaf
   planner.replan(scenario, previous, now)
 }
 
+// Returns the first two neighbours that are over 60 minutes apart, which a Tide can't have.
+pub fn first_gap(tide: [Prediction]) -> Gap? {
+  claim same as scenario.first_gap
+
+  scenario.first_gap(tide)
+}
+
 pub type Scenario = scenario.Scenario
 pub type Quay = scenario.Quay
 pub type Section = scenario.Section
+pub type Tide = scenario.Tide
 pub type Prediction = scenario.Prediction
+pub type Gap = scenario.Gap
 pub type Vessel = scenario.Vessel
 pub type Length = scenario.Length
 pub type Schedule = scenario.Schedule

@@ -1,6 +1,9 @@
 // The command `berth`, which runs the library on JSON files.
 
-import berths { Delay, Plan, Scenario, Time, check_plan, make_plan, replan, with_delays }
+import berths {
+  Curve, Delay, Plan, Prediction, Scenario, Time, check_plan, first_gap, make_plan, replan,
+  with_delays,
+}
 import cli
 import io
 import json { Json }
@@ -29,16 +32,35 @@ type Failure = bad_input(Text) | lost_output(Text)
 const needs_attention: u8 = 1
 const no_safe_plan: u8 = 4
 
-fn read<T: Json + Owned>(file: cli.File) -> T {
-  bytes = io.read(file.path()) catch e { fail Failure.bad_input(e.unquoted()) }
+fn read<T: Json + Owned>(file: cli.File) -> T { decode<T>(file, read_bytes(file)) }
+
+fn read_bytes(file: cli.File) -> List<u8> {
+  io.read(file.path()) catch e { fail Failure.bad_input(e.unquoted()) }
+}
+
+fn decode<T: Json + Owned>(file: cli.File, bytes: [u8]) -> T {
   json.decode_strict<T>(bytes) catch e {
     place = if e.path.is_empty() { "" } else { "{e.path}: " }
     fail Failure.bad_input("{file}: {place}{e.reason}")
   }
 }
 
+// A type's rule has a fixed message, so the predictions are read again to say where a gap is.
+data Predictions is Json { tide: Curve<Prediction> }
+
+fn describe_gap(scenario: [u8]) -> Text? {
+  predictions = json.decode<Predictions>(scenario) catch _ { return none }
+  gap = try first_gap(predictions.tide)
+  "must have predictions at most 60 minutes apart, but has none between {gap.from} and {gap.to}"
+}
+
 fn read_scenario(file: cli.File, delays: cli.File?) -> Scenario {
-  scenario = read<Scenario>(file)
+  bytes = read_bytes(file)
+  scenario = decode<Scenario>(file, bytes) catch e {
+    gap = describe_gap(bytes) else fail e
+    fail Failure.bad_input("{file}: tide: {gap}")
+  }
+
   delays_file = delays else return scenario
   listed = read<List<Delay>>(delays_file)
   with_delays(scenario, listed) catch e { fail Failure.bad_input("{delays_file}: {e}") }

@@ -2,7 +2,8 @@ import random
 import ./delays { Delay, Late, Stoppage, with_delays }
 import ./model
 import ./samples { at, booking_of, calm_port, cargo_of, coaster, drafts_of, quay_of, tide_of }
-import ./scenario { Vessel }
+import ./scenario { Prediction, Vessel }
+import ./units { Height }
 
 expect make_plan(calm_port([])) == Plan { bookings: Map() }
 
@@ -228,14 +229,29 @@ test "the model allows each new plan, and agrees with each refusal or failure" (
   }
 }
 
+type Step = Int where 1 <= it <= 60
+
+// A generated tide has only a few predictions, since few lists happen to have no gap.
+fn with_more_tide(port: Scenario, more: [(Step, Height)]) -> Scenario {
+  var tide: List<Prediction> = port.tide
+  for (step, height) in more {
+    minute = Minutes.of(tide[tide.size - 1].time.minute + step) else break
+    tide.push(Prediction { time: at(minute), height })
+  }
+
+  Scenario { ..port, tide }
+}
+
 // The proofs only cover calls that return. These inputs reach the ends of each type's range.
 test "no scenario, plan or delay makes the planner panic" (
-  port: Scenario,
+  drawn: Scenario,
+  more_tide: List<(Step, Height)>,
   booking: Booking,
   until: Minutes,
   stoppage: Stoppage,
   now: Time,
 ) {
+  port = with_more_tide(drawn, more_tide)
   var previous = make_plan(port), delays = List<Delay>()
   if port.vessels.keys().first() is some(name) {
     delays.push(:stoppage(Stoppage { ..stoppage, vessel: name }))

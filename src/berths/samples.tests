@@ -2,13 +2,29 @@
 
 import ./curve { Curve }
 import ./plan { Booking }
-import ./scenario { DraftRow, Load, Prediction, Quay, Scenario, Schedule, Section, Vessel }
-import ./units { Distance, Height, Minutes, Time, Weight }
+import ./scenario { DraftRow, Load, Prediction, Quay, Scenario, Schedule, Section, Tide, Vessel }
+import ./units { Distance, Height, Metres, Minutes, Time, Weight }
 
 pub fn at(minute: Minutes) -> Time { Time { minute } }
 
-pub fn tide_of(heights: [(Minutes, Height)]) -> Curve<Prediction> {
-  heights.map(((minute, height)) => Prediction { time: at(minute), height })
+// Where two of these are over an hour apart, it adds hourly predictions on the line between them.
+pub fn tide_of(heights: [(Minutes, Height)]) -> Tide {
+  var tide = List<Prediction>()
+  for (minute, height) in heights {
+    while tide.last() is some(last) and minute - last.time.minute > 60 {
+      rise = (height - last.height).units * 60 / (minute - last.time.minute)
+      next = Prediction {
+        time: at(last.time.minute + 60),
+        height: last.height + Metres.units(rise),
+      }
+
+      tide.push(next)
+    }
+
+    tide.push(Prediction { time: at(minute), height })
+  }
+
+  tide
 }
 
 pub fn quay_of(sections: [(Distance, Distance, Height)]) -> Quay {

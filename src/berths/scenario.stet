@@ -6,7 +6,7 @@ import ./units { Distance, Height, Minutes, Time, Weight }
 
 pub data Scenario is Json {
   quay: Quay,
-  tide: Curve<Prediction>,
+  tide: Tide,
   margin: Distance,            // The least water that a ship may have under its keel.
   vessels: Map<Text, Vessel>,  // By name.
 }
@@ -22,6 +22,27 @@ pub type Quay = List<Section>
     "must have each section start where the one before it ends"
 
 pub data Prediction { time: Time, height: Height }
+
+// The tide is taken to follow a line between two predictions, and a long one could miss a low
+// water.
+pub type Tide = Curve<Prediction>
+  where every i in 1..it.size { it[i].time.minute - it[i - 1].time.minute <= 60 },
+    "must have predictions at most 60 minutes apart"
+
+// The times of two neighbouring predictions that are too far apart.
+pub data Gap { from: Time, to: Time }
+
+pub fn first_gap(tide: [Prediction]) -> Gap? {
+  claim (result is none)
+    == every i in 1..tide.size { tide[i].time.minute - tide[i - 1].time.minute <= 60 }
+
+  for i in 1..tide.size {
+    (from, to) = (tide[i - 1].time, tide[i].time)
+    if to.minute - from.minute > 60 { return Gap { from, to } }
+  }
+
+  none
+}
 
 // A ship lies with its bow toward the quay's higher marks.
 pub data Vessel {
