@@ -72,6 +72,7 @@ pub type UnsafeAlongside = planner.UnsafeAlongside
 pub type Delay = delaying.Delay
 pub type Late = delaying.Late
 pub type Stoppage = delaying.Stoppage
+pub type Arrived = delaying.Arrived
 pub type DelayError = delaying.DelayError
 
 pub type Metres = units.Metres

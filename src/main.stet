@@ -61,6 +61,13 @@ fn read_scenario(file: cli.File, delays: cli.File?) -> Scenario {
     fail Failure.bad_input("{file}: tide: {gap}")
   }
 
+  // The library's JSON keeps this field, so that saving a delayed scenario loses nothing.
+  for name, vessel in scenario.vessels {
+    if vessel.arrived is not none {
+      fail Failure.bad_input("{file}: vessels.{name}.arrived: belongs in the delays")
+    }
+  }
+
   delays_file = delays else return scenario
   listed = read<List<Delay>>(delays_file)
   with_delays(scenario, listed) catch e { fail Failure.bad_input("{delays_file}: {e}") }

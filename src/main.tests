@@ -210,6 +210,41 @@ test "tide data is refused just if it has a gap, and the first is named" (
   })
 }
 
+// These take times on 6 January.
+fn arrived(vessel: Str, time: Str) -> Delay {
+  json.decode<Delay>(
+    `{"type": "arrived", "vessel": "` + vessel + `", "time": "2027-01-06T` + time + `:00Z"}`
+  )
+}
+
+fn run_with(delays: [Delay], command: Str) -> CommandResult {
+  write_file("news", json.encode(delays))
+  run_command("{command} --delays news")
+}
+
+fn with_first_plan(scene: fn()) {
+  with_tool(() => {
+    write_file("plan", run_command("plan port").stdout)
+    scene()
+  })
+}
+
+test "an arrival is refused for an unknown ship, at two times, or in a scenario" with scenarios {
+  with_first_plan(() => {
+    command = each("plan port", "check port plan", "replan port plan --now 2027-01-06T06:00:00Z")
+    expect run_with([arrived("Aurore", "03:00")], command)
+      == rejected("news: Aurore isn't in the scenario")
+    expect run_with([arrived("Aurora", "03:00"), arrived("Aurora", "03:10")], command)
+      == rejected("news: Aurora can't have arrived at two different times")
+
+    write_file(
+      "port",
+      port_file.replace(`"length": 190`, `"arrived": "2027-01-06T03:00:00Z", "length": 190`),
+    )
+    expect run_command(command) == rejected("port: vessels.Aurora.arrived: belongs in the delays")
+  })
+}
+
 test "any plan reads back as it was printed" (plan: Plan) {
   expect json.decode_strict<Plan>(json.pretty(json.encode(plan))) == plan
 }

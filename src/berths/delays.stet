@@ -10,7 +10,7 @@ import ./units { Distance, Metres, Minutes, Time, Tonnes }
 
 part proofs/delays
 
-pub type Delay = late(Late) | stoppage(Stoppage)
+pub type Delay = late(Late) | stoppage(Stoppage) | arrived(Arrived)
 pub Delay is Json { tag = :member("type") }
 
 // The ship hasn't come, and can't until this time.
@@ -20,7 +20,10 @@ pub data Late { vessel: Text, until: Time }
 // the schedule's last minute just holds the ship at its berth.
 pub data Stoppage { vessel: Text, at_minute: Minutes, minutes: Minutes }
 
-pub type DelayError = unknown_vessel(Text) | endless(Text) | bottomless(Text)
+// The ship tied up at this time, at the position of its booking.
+pub data Arrived { vessel: Text, time: Time }
+
+pub type DelayError = unknown_vessel(Text) | endless(Text) | bottomless(Text) | arrived_twice(Text)
 
 pub DelayError is Shown {
   fn text(self) -> Text {
@@ -28,6 +31,7 @@ pub DelayError is Shown {
       :unknown_vessel(name) => "{name} isn't in the scenario"
       :endless(name) => "{name} would work for over 8,000 years"
       :bottomless(name) => "{name} would have a draft of over 1,000 km"
+      :arrived_twice(name) => "{name} can't have arrived at two different times"
     }
   }
 }
@@ -36,6 +40,7 @@ pub fn Delay.vessel(self) -> Str {
   match self {
     :late(late) => late.vessel
     :stoppage(stoppage) => stoppage.vessel
+    :arrived(arrived) => arrived.vessel
   }
 }
 
@@ -82,6 +87,13 @@ fn apply(edit vessel: Vessel, delay: Delay) {
   match delay {
     :late(late) => if late.until.minute > vessel.earliest_arrival.minute {
       vessel.earliest_arrival = late.until
+    }
+    :arrived(arrived) => {
+      if vessel.arrived is some(time) and time != arrived.time {
+        fail DelayError.arrived_twice(arrived.vessel)
+      }
+
+      vessel.arrived = arrived.time
     }
     :stoppage(stoppage) => if stoppage.minutes > 0 {
       spec planned = vessel

@@ -68,8 +68,25 @@ test "a second stoppage counts the minutes of the first" {
     == cargo_of([(0, 0), (30, 0), (80, 500), (85, 500), (135, 1000)])
 }
 
+fn arrived(minute: Minutes) -> Delay { :arrived(Arrived { vessel: "A", time: at(minute) }) }
+
+test "an arrival is kept wherever it is in the list, and may be repeated but not changed" {
+  late: Delay = :late(Late { vessel: "A", until: at(50) })
+  expected = Vessel { ..delayed([late, stop(25, 30)]), arrived: at(10) }
+  expect delayed([arrived(10), late, stop(25, 30)]) == expected
+  expect delayed([stop(25, 30), arrived(10), late, arrived(10)]) == expected
+  expect delayed([arrived(10), late, arrived(each(9, 11))]) fails :arrived_twice("A")
+  expect delayed([arrived(11)], expected) fails :arrived_twice("A")
+}
+
+test "a delayed scenario keeps its arrivals when it's saved" {
+  port = with_delays(calm_port([("A", coaster())]), [arrived(10)])
+  expect json.decode_strict<Scenario>(json.encode(port)) == port
+}
+
 test "a delay that can't apply is refused" {
   expect delayed([:late(Late { vessel: "B", until: at(50) })]) fails :unknown_vessel("B")
+  expect delayed([:arrived(Arrived { vessel: "B", time: at(50) })]) fails :unknown_vessel("B")
   expect delayed([stop(0, 4_223_371_679)]) fails :endless("A")
 }
 

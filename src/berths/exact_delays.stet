@@ -3,6 +3,7 @@
 import ./curve { Ratio, value_at, whole }
 import ./delays { Delay, Stoppage }
 import ./scenario { Vessel }
+import ./units { Time }
 
 // How far the work has come at some time after the ship arrives, in minutes of the schedule that it
 // had before this stoppage.
@@ -35,6 +36,12 @@ pub spec fn earliest_after(delays: [Delay], name: Text, earliest: Int) -> Int {
   }
 }
 
+pub spec fn is_reported(delays: [Delay], name: Text, time: Time) -> Bool {
+  delays.any(
+    delay => delay is :arrived(arrived) and arrived.vessel == name and arrived.time == time
+  )
+}
+
 pub spec fn draft_at(vessel: Vessel, elapsed: Ratio) -> Ratio {
   value_at(vessel.drafts, value_at(vessel.cargo, elapsed))
 }
@@ -56,7 +63,8 @@ pub spec fn hides_no_draft(delays: [Delay], name: Text, planned: Vessel, vessel:
 }
 
 // What the delays make of a ship. Its schedule is never lighter than the exact weight, and each of
-// its stoppages adds a kilogram at most. It doesn't end before the work is really done.
+// its stoppages adds a kilogram at most. It doesn't end before the work is really done. It has
+// arrived at each time that's reported, so there can only be one.
 pub spec fn is_delayed(delays: [Delay], name: Text, planned: Vessel, vessel: Vessel) -> Bool {
   stoppages = delays.count(delay => delay is :stoppage(stoppage) and stoppage.vessel == name)
   vessel == Vessel {
@@ -64,7 +72,11 @@ pub spec fn is_delayed(delays: [Delay], name: Text, planned: Vessel, vessel: Ves
     earliest_arrival: vessel.earliest_arrival,
     cargo: vessel.cargo,
     drafts: vessel.drafts,
+    arrived: vessel.arrived,
   }
+    and (every time: Time {
+      (vessel.arrived == time) == (planned.arrived == time or is_reported(delays, name, time))
+    })
     and (stoppages > 0 or vessel.drafts == planned.drafts)
     and vessel.earliest_arrival.minute
       == earliest_after(delays, name, planned.earliest_arrival.minute)

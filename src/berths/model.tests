@@ -2,7 +2,7 @@
 // ports to try it on. Lengths are whole metres there, so trying each whole metre misses no berth.
 
 import random { Rng }
-import ./delays { Delay, Late, Stoppage }
+import ./delays { Arrived, Delay, Late, Stoppage }
 import ./plan { Booking, Refusal }
 import ./samples { at, booking_of, quay_of, tide_of }
 import ./scenario { DraftRow, Load, Prediction, Scenario, Section, Vessel }
@@ -104,6 +104,7 @@ pub fn delayed(take port: Scenario, delays: [Delay]) -> Scenario {
       }
       :stoppage(Stoppage { vessel, at_minute, minutes }) =>
         port.vessels[vessel] = stopped(port.vessels[vessel], at_minute, minutes)
+      :arrived(Arrived { vessel, time }) => port.vessels[vessel].arrived = time
     }
   }
 

@@ -52,6 +52,7 @@ pub data Vessel {
   earliest_arrival: Time,
   cargo: Schedule,
   drafts: Curve<DraftRow>,
+  arrived: Time? = none,  // When a delay says that it tied up. That outranks its earliest arrival.
 }
 
 pub type Length = Distance where it > 0

@@ -25,6 +25,8 @@ spec fn is_applied(delay: Delay, before: Vessel, after: Vessel) -> Bool {
   match delay {
     :late(late) => after == Vessel { ..before, earliest_arrival: after.earliest_arrival }
       and after.earliest_arrival.minute == max(before.earliest_arrival.minute, late.until.minute)
+    :arrived(arrived) => after == Vessel { ..before, arrived: arrived.time }
+      and (before.arrived is none or before.arrived == arrived.time)
     :stoppage(stoppage) => after == Vessel { ..before, cargo: after.cargo, drafts: after.drafts }
       and is_paused(before.cargo, stoppage, after.cargo)
       and keeps_weights(before, after)
