@@ -11,8 +11,8 @@ import ./src/berths/planner
 import ./src/berths/scenario
 import ./src/berths/units
 
-// Books each ship, or refuses it with the reason.
-pub fn make_plan(scenario: Scenario) -> Plan {
+// Books each ship, or refuses it with the reason. It fails if one has already tied up.
+pub fn make_plan(scenario: Scenario) -> Plan fails ArrivalError {
   claim same as planner.make_plan
 
   planner.make_plan(scenario)
@@ -68,6 +68,7 @@ pub type Finding = checker.Finding
 pub type Problem = checker.Problem
 pub type Shortfall = checker.Shortfall
 pub type UnsafeAlongside = planner.UnsafeAlongside
+pub type ArrivalError = planner.ArrivalError
 
 pub type Delay = delaying.Delay
 pub type Late = delaying.Late

@@ -83,6 +83,14 @@ fn print_plan(plan: Plan) -> u8 {
   if plan.refused.is_empty() { 0 } else { needs_attention }
 }
 
+fn plan_afresh(scenario: Scenario) -> u8 {
+  plan = make_plan(scenario) catch e {
+    fail Failure.bad_input("{e}: use `replan`, with the plan that booked it")
+  }
+
+  print_plan(plan)
+}
+
 fn check(scenario: Scenario, plan: Plan) -> u8 {
   findings = check_plan(scenario, plan)
   if findings.is_empty() {
@@ -113,7 +121,7 @@ fn run() -> u8 {
   }
 
   match options.command {
-    :plan(scenario) => print_plan(make_plan(read_scenario(scenario, options.delays)))
+    :plan(scenario) => plan_afresh(read_scenario(scenario, options.delays))
     :check(scenario, plan) => check(read_scenario(scenario, options.delays), read<Plan>(plan))
     :replan(scenario, plan, when) =>
       mend(read_scenario(scenario, options.delays), read<Plan>(plan), when.now)

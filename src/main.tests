@@ -1,4 +1,5 @@
 // These tests run the real main on a simulated machine.
+import berths { Late }
 import server/scenarios { CommandResult, run_command, write_file }
 
 const port_file: Str = embed "../examples/scenario.json"
@@ -242,6 +243,31 @@ test "an arrival is refused for an unknown ship, at two times, or in a scenario"
       port_file.replace(`"length": 190`, `"arrived": "2027-01-06T03:00:00Z", "length": 190`),
     )
     expect run_command(command) == rejected("port: vessels.Aurora.arrived: belongs in the delays")
+  })
+}
+
+fn late(vessel: Text, time: Str) -> Delay {
+  :late(Late { vessel, until: Time.read("2027-01-06T{time}:00Z") else panic("that's a time") })
+}
+
+test "check reports a ship that tied up at another time than it's booked for" with scenarios {
+  with_first_plan(() => {
+    expect run_with([late("Aurora", "04:00"), arrived("Aurora", "03:00")], "check port plan")
+      == CommandResult {
+        exit_code: 1,
+        stdout: "Aurora tied up at 2027-01-06T03:00:00Z, and isn't booked to arrive then\n",
+      }
+
+    expect run_with([late("Aurora", "04:00"), arrived("Aurora", "02:46")], "check port plan")
+      == CommandResult { stdout: "The plan is safe: 4 booked, 1 refused.\n" }
+  })
+}
+
+test "plan says to use replan if a ship has tied up" with scenarios {
+  with_tool(() => {
+    expect run_with([arrived("Aurora", "03:00")], "plan port") == rejected(
+      "Aurora has tied up, but has no booking to say where: use `replan`, with the plan that booked it"
+    )
   })
 }
 

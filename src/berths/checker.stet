@@ -16,6 +16,7 @@ pub type Problem =
   | left_out
   | booked_and_refused
   | too_early(earliest: Time)
+  | already_arrived(Time)
   | too_short(missing_minutes: Int)
   | off_quay
   | beyond_tide_data
@@ -33,6 +34,7 @@ pub Finding is Shown {
       :left_out => "is neither booked nor refused"
       :booked_and_refused => "is both booked and refused"
       :too_early(earliest) => "can't arrive before {earliest}"
+      :already_arrived(time) => "tied up at {time}, and isn't booked to arrive then"
       :too_short(minutes) =>
         "leaves {minutes.with_noun("minute", "minutes")} before its cargo work is done"
       :off_quay => "reaches past an end of the quay, clearances included"
@@ -47,16 +49,24 @@ pub Finding is Shown {
 }
 
 // Returns nothing only if the plan is safe, and books or refuses every vessel. It finds no fault
-// with such a plan if each booking is allowed.
+// with such a plan if each booking is allowed, and no ship that has tied up is refused.
 pub fn check_plan(scenario: Scenario, plan: Plan) -> List<Finding> {
   claim if result.is_empty() { is_safe(scenario, plan.bookings) }
   claim if result.is_empty() {
     every name, _ in scenario.vessels { plan.bookings.has(name) != plan.refused.has(name) }
   }
 
+  claim if result.is_empty() {
+    every name, vessel in scenario.vessels {
+      if vessel.arrived is some(time) { plan.bookings.get(name)?.arrival == time }
+    }
+  }
+
   claim if is_allowed(scenario, plan.bookings)
       and (every name, _ in scenario.vessels { plan.bookings.has(name) != plan.refused.has(name) })
-      and every name, _ in plan.refused { scenario.vessels.has(name) } {
+      and every name, _ in plan.refused {
+        scenario.vessels.get(name) is some(vessel) and vessel.arrived is none
+      } {
     result.is_empty()
   }
 
@@ -131,8 +141,13 @@ fn check_names(scenario: Scenario, plan: Plan) -> List<Finding> {
   }
 
   for name, _ in plan.refused {
-    if not scenario.vessels.has(name) {
+    vessel = scenario.vessels.get(name) else {
       findings.push(Finding { vessel: name, problem: :unknown_vessel })
+      continue
+    }
+
+    if vessel.arrived is some(time) and not plan.bookings.has(name) {
+      findings.push(Finding { vessel: name, problem: :already_arrived(time) })
     }
   }
 
@@ -146,7 +161,9 @@ pub fn problems_alone(scenario: Scenario, vessel: Vessel, booking: Booking) -> L
 
   var problems = List<Problem>()
   footprint = Footprint(vessel, booking)
-  if footprint.arrival < vessel.earliest_arrival.minute {
+  if vessel.arrived is some(time) {
+    if booking.arrival != time { problems.push(:already_arrived(time)) }
+  } else if footprint.arrival < vessel.earliest_arrival.minute {
     problems.push(:too_early(vessel.earliest_arrival))
   }
 

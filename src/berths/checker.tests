@@ -50,6 +50,18 @@ test "each problem of a booking is reported" {
     == [:too_early(at(30)), :too_short(1), :off_quay, :draft_unknown]
 }
 
+test "a ship that has tied up has to be booked for that minute, even before its earliest arrival" {
+  vessel = Vessel { ..coaster(earliest: 30), arrived: at(20) }
+  expect problems(calm_port([]), booking_of(5, 20, 120), vessel) == []
+  expect problems(calm_port([]), booking_of(5, each(19, 21, 30), 200), vessel)
+    == [:already_arrived(at(20))]
+
+  port = calm_port([("A", vessel)])
+  expect check_plan(port, Plan { bookings: Map(), refused: Map.of_pairs([("A", :no_room)]) })
+    == [Finding { vessel: "A", problem: :already_arrived(at(20)) }]
+  expect check_plan(port, Plan { bookings: Map() }) == [Finding { vessel: "A", problem: :left_out }]
+}
+
 test "a plan has to name each vessel once, and no others" {
   plan = Plan {
     bookings: Map.of_pairs([("A", booking_of(5, 0, 100)), ("X", booking_of(5, 0, 100))]),
@@ -67,7 +79,11 @@ test "a plan has to name each vessel once, and no others" {
 
 test "the checker accepts just the bookings that the model does" (seed: u64) {
   var rng = random.new(seed), accepted = Map<Text, Booking>()
-  port = model.random_port(edit rng)
+  var port = model.random_port(edit rng)
+  for _, edit vessel in port.vessels {
+    if rng.chance(0.2) { vessel.arrived = at(rng.below(30)) }
+  }
+
   for name, vessel in port.vessels {
     for _ in 0..30 {
       booking = model.random_booking(edit rng)

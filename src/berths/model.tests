@@ -223,7 +223,11 @@ pub fn allows(
   others: Map<Text, Booking>,
 ) -> Bool {
   (arrival, departure) = (booking.arrival.minute, booking.departure.minute)
-  arrival >= vessel.earliest_arrival.minute
+  (if vessel.arrived is some(time) {
+    arrival == time.minute
+  } else {
+    arrival >= vessel.earliest_arrival.minute
+  })
     and departure - arrival >= work_of(vessel)
     and millimetres_needed(port, vessel, arrival, departure) is some(needed)
     and fits(port, vessel, booking, needed, others)

@@ -16,10 +16,30 @@ import ./units { Minutes, Time }
 
 part proofs/planner
 
-pub fn make_plan(scenario: Scenario) -> Plan {
-  claim is_safe(scenario, result.bookings)
-  claim every name, _ in scenario.vessels { result.bookings.has(name) != result.refused.has(name) }
-  claim refuses_truly(scenario, result, 0)
+// A ship is said to have tied up, but there's no telling where.
+pub type ArrivalError = no_booking(Text)
+
+pub ArrivalError is Shown {
+  fn text(self) -> Text {
+    match self {
+      :no_booking(name) => "{name} has tied up, but has no booking to say where"
+    }
+  }
+}
+
+// A ship that has tied up can't be given a fresh berth, so a scenario with one needs `replan`.
+pub fn make_plan(scenario: Scenario) -> Plan fails ArrivalError {
+  claim succeeds == every _, vessel in scenario.vessels { vessel.arrived is none }
+  claim if succeeds { is_safe(scenario, result.bookings) }
+  claim if succeeds {
+    every name, _ in scenario.vessels { result.bookings.has(name) != result.refused.has(name) }
+  }
+
+  claim if succeeds { refuses_truly(scenario, result, 0) }
+
+  for name, vessel in scenario.vessels {
+    if vessel.arrived is not none { fail ArrivalError.no_booking(name) }
+  }
 
   var board = Board(scenario, Map(), 0), refused = Map<Text, Refusal>()
   board.place_all(scenario, by_earliest_arrival(scenario, scenario.vessels.keys()), edit refused)

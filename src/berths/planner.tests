@@ -22,6 +22,11 @@ test "a refused ship doesn't hold up the others" {
   expect plan.refused == Map.of_pairs([("long", :too_long)])
 }
 
+test "a ship that has tied up is never given a fresh berth" {
+  port = calm_port([("A", coaster()), ("B", Vessel { ..coaster(), arrived: at(0) })])
+  expect make_plan(port) fails :no_booking("B")
+}
+
 // One ship fits at a time, and only the first 150 minutes have water for a deep one.
 fn falling_tide(vessels: [(Text, Vessel)]) -> Scenario {
   Scenario {
@@ -251,7 +256,8 @@ test "no scenario, plan or delay makes the planner panic" (
   stoppage: Stoppage,
   now: Time,
 ) {
-  port = with_more_tide(drawn, more_tide)
+  var port = with_more_tide(drawn, more_tide)
+  for _, edit vessel in port.vessels { vessel.arrived = none }
   var previous = make_plan(port), delays = List<Delay>()
   if port.vessels.keys().first() is some(name) {
     delays.push(:stoppage(Stoppage { ..stoppage, vessel: name }))

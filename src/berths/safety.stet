@@ -29,9 +29,16 @@ pub spec fn is_safe_alone(scenario: Scenario, vessel: Vessel, booking: Booking) 
     and stays_afloat(scenario, vessel, booking)
 }
 
-// The ship doesn't come before it can, and stays for all of its cargo schedule.
+// The ship comes when it was reported to have, or else not before it can, and stays for all of its
+// cargo schedule.
 pub spec fn has_time(vessel: Vessel, booking: Booking) -> Bool {
-  vessel.earliest_arrival.minute <= booking.arrival.minute and every load in vessel.cargo {
+  comes_in_time = if vessel.arrived is some(time) {
+    booking.arrival == time
+  } else {
+    vessel.earliest_arrival.minute <= booking.arrival.minute
+  }
+
+  comes_in_time and every load in vessel.cargo {
     booking.arrival.minute + load.minute <= booking.departure.minute
   }
 }
