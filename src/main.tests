@@ -1,5 +1,5 @@
 // These tests run the real main on a simulated machine.
-import berths { Late }
+import berths { Late, Stoppage }
 import server/scenarios { CommandResult, run_command, write_file }
 
 const port_file: Str = embed "../examples/scenario.json"
@@ -268,6 +268,84 @@ test "plan says to use replan if a ship has tied up" with scenarios {
     expect run_with([arrived("Aurora", "03:00")], "plan port") == rejected(
       "Aurora has tied up, but has no booking to say where: use `replan`, with the plan that booked it"
     )
+  })
+}
+
+fn replan_at(time: Str, delays: [Delay]) -> CommandResult {
+  run_with(delays, "replan port plan --now 2027-01-06T{time}:00Z")
+}
+
+const around_aurora: List<Text> = [
+  "Bittern 10 06T01:00 06T08:00",
+  "Aurora 160 06T03:00 06T12:00",
+  "Corvus 160 06T12:01 06T22:01",
+  "Dunlin 355 06T12:01 06T18:01",
+]
+
+test "replan keeps a ship where it tied up, however late it was said to be" with scenarios {
+  (lateness, arrival) = (late("Aurora", "04:00"), arrived("Aurora", "03:00"))
+  orders: List<List<Delay>> = [
+    [lateness, arrival],
+    [arrival, lateness],
+    [arrival, lateness, arrival],
+  ]
+  with_first_plan(() => {
+    delays = orders[each(0..3)]
+    mended = replan_at("06:00", delays)
+    expect stays(mended) == around_aurora
+    expect mended.exit_code == 1 and mended.stderr == goliath_refused
+
+    write_file("plan", mended.stdout)
+    expect replan_at("07:00", delays) == mended
+    expect run_with(delays, "check port plan")
+      == CommandResult { stdout: "The plan is safe: 4 booked, 1 refused.\n" }
+  })
+}
+
+test "a late ship that was booked for tomorrow is brought back once it has tied up" with scenarios {
+  with_first_plan(() => {
+    put_off = replan_at("06:00", [late("Aurora", "03:00")])
+    expect stays(put_off).has("Aurora 160 07T03:36 07T12:36")
+
+    write_file("plan", put_off.stdout)
+    expect stays(replan_at("06:00", [late("Aurora", "03:00"), arrived("Aurora", "03:00")]))
+      == around_aurora
+  })
+}
+
+test "a stoppage counts from when the ship tied up" with scenarios {
+  stoppage: Delay = :stoppage(Stoppage { vessel: "Aurora", at_minute: 120, minutes: 30 })
+  with_first_plan(() => {
+    expect stays(replan_at("06:00", [arrived("Aurora", "03:00"), stoppage])) == [
+      "Bittern 10 06T01:00 06T08:00",
+      "Aurora 160 06T03:00 06T12:30",
+      "Corvus 160 06T12:31 06T22:31",
+      "Dunlin 355 06T12:31 06T18:31",
+    ]
+  })
+}
+
+test "a ship may tie up early, but replan prints no plan if it isn't safe" with scenarios {
+  with_first_plan(() => {
+    expect stays(replan_at("02:15", [arrived("Bittern", "00:30")])) == [
+      "Bittern 10 06T00:30 06T07:30",
+      "Aurora 160 06T02:46 06T11:46",
+      "Corvus 160 06T11:47 06T21:47",
+      "Dunlin 355 06T11:47 06T17:47",
+    ]
+
+    aground = replan_at("02:15", [arrived("Aurora", "02:00")])
+    expect aground.exit_code == 4 and aground.stdout == ""
+    expect aground.stderr.contains("Aurora first lacks water at 2027-01-06T08:05:00Z")
+  })
+}
+
+test "replan refuses an arrival that's after now, or that has no booking" with scenarios {
+  with_first_plan(() => {
+    expect replan_at("06:00", [arrived("Aurora", "06:01")])
+      == rejected("Aurora can't have tied up at 2027-01-06T06:01:00Z, which is after now")
+    expect replan_at("06:00", [arrived("Goliath", "05:00")])
+      == rejected("Goliath has tied up, but has no booking to say where")
   })
 }
 
