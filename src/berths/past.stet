@@ -71,6 +71,25 @@ pub spec fn sends_none_into_a_ship(
   }
 }
 
+// The harm: a ship that's known to be at the quay is booked for another place or time, or another is
+// sent into it.
+pub spec fn respects_reports(scenario: Scenario, previous: Plan, bookings: Map<Text, Booking>) -> Bool {
+  every name, vessel in scenario.vessels {
+    if vessel.arrived is some(time) {
+      previous.bookings.get(name) is some(was)
+        and bookings.get(name) is some(booking)
+        and booking.position == was.position
+        and booking.arrival == time
+        and every other_name, other in bookings {
+          if other_name != name {
+            scenario.vessels.get(other_name) is some(other_vessel)
+              and are_apart(vessel, booking, other_vessel, other)
+          }
+        }
+    }
+  }
+}
+
 // The booking is still allowed, and so is no other that clashes with it and begins as early. A ship
 // that has arrived counts for as long as it stays on.
 pub spec fn is_undisturbed(

@@ -6,7 +6,7 @@ import ./board { Board, by_earliest_arrival, settled_board_is_a_true_plan }
 import ./checker { Finding, check_bookings, check_plan }
 import ./curve
 import ./past {
-  has_arrived, invents_no_past, is_undisturbed, keeps_arrived, sends_none_into_a_ship, stays_on,
+  has_arrived, invents_no_past, is_undisturbed, keeps_arrived, respects_reports, sends_none_into_a_ship, stays_on,
 }
 import ./plan { Booking, Plan, Refusal }
 import ./refusals { refuses_truly }
@@ -63,6 +63,7 @@ pub fn replan(scenario: Scenario, previous: Plan, now: Time) -> Plan fails Unsaf
 
   claim if succeeds { refuses_truly(scenario, result, now.minute) }
   claim if succeeds { keeps_arrived(scenario, previous, result.bookings, now) }
+  claim if succeeds { respects_reports(scenario, previous, result.bookings) }
   claim if succeeds { invents_no_past(previous, result.bookings, now) }
   claim if succeeds {
     sends_none_into_a_ship(scenario, previous, result.bookings, now)

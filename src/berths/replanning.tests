@@ -1,8 +1,8 @@
-// Days in the life of a port: delays and new ships keep coming, and each plan is made from the
-// last.
+// Days in the life of a port: delays, arrivals and new ships keep coming, and each plan is made
+// from the last.
 
 import random { Rng }
-import ./delays { Delay, with_delays }
+import ./delays { Arrived, Delay, with_delays }
 import ./model
 import ./plan { Booking, Plan }
 import ./planner { UnsafeAlongside, make_plan, replan }
@@ -16,7 +16,7 @@ import ./units { Minutes }
 data Round { port: Scenario, previous: Plan, now: Minutes, plan: Plan }
 
 // Starts from the planner's plan or from a careless one, and replans until a ship is in trouble.
-fn rounds(edit rng: Rng) -> List<Round> {
+fn rounds(edit rng: Rng, reports_arrivals: Bool) -> List<Round> {
   var port = model.busy_port(edit rng), delays = List<Delay>(), now = 0, played = List<Round>()
   var previous = if rng.chance(0.5) { make_plan(port) } else { careless_plan(edit rng, port) }
   for round in 0..4 {
@@ -24,6 +24,10 @@ fn rounds(edit rng: Rng) -> List<Round> {
       .filter(delay => has_not_come(previous, delay, now) or rng.chance(0.3))
     for i in 0..rng.below(3) {
       port.vessels["new {round}.{i}"] = model.small_vessel(edit rng)
+    }
+
+    if reports_arrivals {
+      delays += random_arrivals(edit rng, model.delayed(port, delays), previous, now)
     }
 
     delayed = model.delayed(port, delays)
@@ -45,6 +49,28 @@ fn has_not_come(plan: Plan, delay: Delay, now: Minutes) -> Bool {
   plan.bookings.get(delay.vessel()) is not some(booking) or booking.arrival.minute > now
 }
 
+// Ships tie up before or after their bookings, late or not. Most that wouldn't be safe are left
+// out, since they end the day.
+fn random_arrivals(
+  edit rng: Rng,
+  take port: Scenario,
+  previous: Plan,
+  now: Minutes,
+) -> List<Delay> {
+  var reports = List<Delay>()
+  for vessel, _ in previous.bookings {
+    if port.vessels[vessel].arrived is not none or rng.chance(0.4) { continue }
+    report: Delay = :arrived(Arrived { vessel, time: at(max(0, now - rng.below(6))) })
+    reported = model.delayed(port, [report])
+    if model.allows_all(reported, arrived(reported, previous, now)) or rng.chance(0.05) {
+      reports.push(report)
+      port = reported
+    }
+  }
+
+  reports
+}
+
 // Each booking is safe by itself, but they're made without regard to each other, and in no order.
 fn careless_plan(edit rng: Rng, port: Scenario) -> Plan {
   var plan = Plan { bookings: Map() }
@@ -64,7 +90,10 @@ fn arrived(port: Scenario, previous: Plan, now: Minutes) -> Map<Text, Booking> {
   var found = Map<Text, Booking>()
   for name, was in previous.bookings {
     vessel = port.vessels[name]
-    if vessel.earliest_arrival.minute <= was.arrival.minute <= now {
+    if vessel.arrived is some(time) {
+      length = max(was.departure.minute - was.arrival.minute, model.work_of(vessel))
+      found[name] = Booking { ..was, arrival: time, departure: at(time.minute + length) }
+    } else if vessel.earliest_arrival.minute <= was.arrival.minute <= now {
       done = was.arrival.minute + model.work_of(vessel)
       found[name] = Booking { ..was, departure: at(max(done, was.departure.minute)) }
     }
@@ -113,8 +142,8 @@ fn Round.without_moving(self) -> Map<Text, Booking>? {
 
 fn each_round(seed: u64, check: fn(Round)) {
   var rng = random.new(seed)
-  for _ in 0..3 {
-    for round in rounds(edit rng) { check(round) }
+  for day in 0..6 {
+    for round in rounds(edit rng, reports_arrivals: day >= 3) { check(round) }
   }
 }
 
