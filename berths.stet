@@ -34,7 +34,8 @@ pub fn with_delays(take scenario: Scenario, delays: [Delay]) -> Scenario fails D
 
 // Mends a plan for a scenario that has changed, and leaves the ships that have arrived where they
 // are.
-pub fn replan(scenario: Scenario, previous: Plan, now: Time) -> Plan fails UnsafeAlongside {
+pub fn replan(scenario: Scenario, previous: Plan, now: Time) -> Plan
+    fails UnsafeAlongside | ArrivalError {
   claim same as planner.replan
 
   planner.replan(scenario, previous, now)

@@ -1,8 +1,8 @@
 // The command `berth`, which runs the library on JSON files.
 
 import berths {
-  Curve, Delay, Plan, Prediction, Scenario, Time, check_plan, first_gap, make_plan, replan,
-  with_delays,
+  ArrivalError, UnsafeAlongside, Curve, Delay, Plan, Prediction, Scenario, Time, check_plan,
+  first_gap, make_plan, replan, with_delays,
 }
 import cli
 import io
@@ -104,9 +104,14 @@ fn check(scenario: Scenario, plan: Plan) -> u8 {
 
 fn mend(scenario: Scenario, previous: Plan, now: Time) -> u8 {
   plan = replan(scenario, previous, now) catch e {
-    complain("no plan is safe, because of ships that have already arrived")
-    for finding in e.findings { complain("{finding}") }
-    return no_safe_plan
+    match e {
+      ArrivalError(error) => fail Failure.bad_input("{error}")
+      UnsafeAlongside(unsafe) => {
+        complain("no plan is safe, because of ships that have already arrived")
+        for finding in unsafe.findings { complain("{finding}") }
+        return no_safe_plan
+      }
+    }
   }
 
   print_plan(plan)

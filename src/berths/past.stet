@@ -8,15 +8,24 @@ import ./scenario { Scenario, Vessel }
 import ./units { Time }
 
 pub spec fn has_arrived(vessel: Vessel, was: Booking, now: Time) -> Bool {
-  vessel.earliest_arrival.minute <= was.arrival.minute <= now.minute
+  vessel.arrived is not none or vessel.earliest_arrival.minute <= was.arrival.minute <= now.minute
 }
 
-// The same place and arrival, until the ship was to leave or its work is done, whichever is later.
+// Each ship that's reported to have tied up had a booking, and came by now.
+pub spec fn are_reports_possible(scenario: Scenario, previous: Plan, now: Time) -> Bool {
+  every name, vessel in scenario.vessels {
+    if vessel.arrived is some(time) { previous.bookings.has(name) and time.minute <= now.minute }
+  }
+}
+
+// The same place, from the reported arrival or else the booked one, for as long as it was booked or
+// as its work takes, whichever is longer.
 pub spec fn stays_on(vessel: Vessel, was: Booking, booking: Booking) -> Bool {
-  done = was.arrival.minute + vessel.cargo[vessel.cargo.size - 1].minute
+  work = vessel.cargo[vessel.cargo.size - 1].minute
   booking.position == was.position
-    and booking.arrival == was.arrival
-    and booking.departure.minute == max(was.departure.minute, done)
+    and booking.arrival == (vessel.arrived else was.arrival)
+    and booking.departure.minute - booking.arrival.minute
+      == max(was.departure.minute - was.arrival.minute, work)
 }
 
 // The rule: each ship that has arrived stays on. One that has been taken out of the scenario can't,
@@ -38,19 +47,26 @@ pub spec fn keeps_arrived(
   }
 }
 
-// The plan says of no ship that it came before now, unless the old one said so too.
-pub spec fn invents_no_past(previous: Plan, bookings: Map<Text, Booking>, now: Time) -> Bool {
+// The plan says of no ship that it came before now, unless a report or the old plan said so too.
+pub spec fn invents_no_past(
+  scenario: Scenario,
+  previous: Plan,
+  bookings: Map<Text, Booking>,
+  now: Time,
+) -> Bool {
   every name, booking in bookings {
     if booking.arrival.minute < now.minute {
       previous.bookings.get(name) is some(was)
-        and was.arrival == booking.arrival
+        and scenario.vessels.get(name) is some(vessel)
+        and booking.arrival == (vessel.arrived else was.arrival)
         and was.position == booking.position
     }
   }
 }
 
 // The harm: a ship is sent to a place where the old plan has another lying now, before that one was
-// to leave. The only excuse is that the other couldn't have come when it was booked to.
+// to leave. The only excuses are that the other couldn't have come when it was booked to, or is
+// reported to have come at another time, which `respects_reports` covers.
 pub spec fn sends_none_into_a_ship(
   scenario: Scenario,
   previous: Plan,
@@ -60,7 +76,11 @@ pub spec fn sends_none_into_a_ship(
   every name, was in previous.bookings {
     if was.arrival.minute <= now.minute <= was.departure.minute {
       scenario.vessels.get(name) is some(vessel)
-        and (vessel.earliest_arrival.minute > was.arrival.minute
+        and ((if vessel.arrived is some(time) {
+          time != was.arrival
+        } else {
+          vessel.earliest_arrival.minute > was.arrival.minute
+        })
           or every other_name, other in bookings {
             if other_name != name {
               scenario.vessels.get(other_name) is some(other_vessel)
@@ -71,9 +91,13 @@ pub spec fn sends_none_into_a_ship(
   }
 }
 
-// The harm: a ship that's known to be at the quay is booked for another place or time, or another is
-// sent into it.
-pub spec fn respects_reports(scenario: Scenario, previous: Plan, bookings: Map<Text, Booking>) -> Bool {
+// The harm: a ship that's known to be at the quay is booked for another place or time, or another
+// is sent into it.
+pub spec fn respects_reports(
+  scenario: Scenario,
+  previous: Plan,
+  bookings: Map<Text, Booking>,
+) -> Bool {
   every name, vessel in scenario.vessels {
     if vessel.arrived is some(time) {
       previous.bookings.get(name) is some(was)
@@ -91,7 +115,8 @@ pub spec fn respects_reports(scenario: Scenario, previous: Plan, bookings: Map<T
 }
 
 // The booking is still allowed, and so is no other that clashes with it and begins as early. A ship
-// that has arrived counts for as long as it stays on.
+// that has arrived counts for as long as it stays on, and a reported one whenever it was booked
+// for.
 pub spec fn is_undisturbed(
   scenario: Scenario,
   previous: Plan,
@@ -103,8 +128,8 @@ pub spec fn is_undisturbed(
     and is_allowed_alone(scenario, vessel, was)
     and every other_name, other in previous.bookings {
       if other_name != name
-          and other.arrival.minute <= was.arrival.minute
-          and scenario.vessels.get(other_name) is some(other_vessel) {
+          and scenario.vessels.get(other_name) is some(other_vessel)
+          and (other.arrival.minute <= was.arrival.minute or other_vessel.arrived is not none) {
         if has_arrived(other_vessel, other, now) {
           every held: Booking {
             if stays_on(other_vessel, other, held) { are_apart(vessel, was, other_vessel, held) }

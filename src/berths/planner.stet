@@ -6,7 +6,8 @@ import ./board { Board, by_earliest_arrival, settled_board_is_a_true_plan }
 import ./checker { Finding, check_bookings, check_plan }
 import ./curve
 import ./past {
-  has_arrived, invents_no_past, is_undisturbed, keeps_arrived, respects_reports, sends_none_into_a_ship, stays_on,
+  are_reports_possible, has_arrived, invents_no_past, is_undisturbed, keeps_arrived,
+  respects_reports, sends_none_into_a_ship, stays_on,
 }
 import ./plan { Booking, Plan, Refusal }
 import ./refusals { refuses_truly }
@@ -16,13 +17,14 @@ import ./units { Minutes, Time }
 
 part proofs/planner
 
-// A ship is said to have tied up, but there's no telling where.
-pub type ArrivalError = no_booking(Text)
+// A ship is said to have tied up, but there's no telling where, or that time hasn't come.
+pub type ArrivalError = no_booking(Text) | after_now(Text, Time)
 
 pub ArrivalError is Shown {
   fn text(self) -> Text {
     match self {
       :no_booking(name) => "{name} has tied up, but has no booking to say where"
+      :after_now(name, time) => "{name} can't have tied up at {time}, which is after now"
     }
   }
 }
@@ -55,7 +57,8 @@ pub data UnsafeAlongside { findings: List<Finding> }
 // A ship that has arrived stays where it is until its work is done. The other bookings stand if
 // they're still safe. Ships that lost theirs are placed next, then new ones, and last those that
 // were refused before.
-pub fn replan(scenario: Scenario, previous: Plan, now: Time) -> Plan fails UnsafeAlongside {
+pub fn replan(scenario: Scenario, previous: Plan, now: Time) -> Plan
+    fails UnsafeAlongside | ArrivalError {
   claim if succeeds { is_safe(scenario, result.bookings) }
   claim if succeeds {
     every name, _ in scenario.vessels { result.bookings.has(name) != result.refused.has(name) }
@@ -64,7 +67,7 @@ pub fn replan(scenario: Scenario, previous: Plan, now: Time) -> Plan fails Unsaf
   claim if succeeds { refuses_truly(scenario, result, now.minute) }
   claim if succeeds { keeps_arrived(scenario, previous, result.bookings, now) }
   claim if succeeds { respects_reports(scenario, previous, result.bookings) }
-  claim if succeeds { invents_no_past(previous, result.bookings, now) }
+  claim if succeeds { invents_no_past(scenario, previous, result.bookings, now) }
   claim if succeeds {
     sends_none_into_a_ship(scenario, previous, result.bookings, now)
   }
@@ -84,13 +87,18 @@ pub fn replan(scenario: Scenario, previous: Plan, now: Time) -> Plan fails Unsaf
     every name, was in previous.bookings { result.bookings.get(name) == was }
   }
 
-  // It only gives up if no plan at all could leave those ships where they are.
+  claim (fails ArrivalError(_)) == not are_reports_possible(scenario, previous, now)
+
+  // Otherwise it only gives up if no plan at all could leave those ships where they are.
   claim every bookings: Map<Text, Booking> {
-    if is_allowed(scenario, bookings) and keeps_arrived(scenario, previous, bookings, now) {
+    if are_reports_possible(scenario, previous, now)
+        and is_allowed(scenario, bookings)
+        and keeps_arrived(scenario, previous, bookings, now) {
       succeeds
     }
   }
 
+  check_reports(scenario, previous, now)
   arrived = arrived_ships(scenario, previous, now)
   findings = check_bookings(scenario, arrived)
   if not findings.is_empty() { fail UnsafeAlongside { findings } }
@@ -188,7 +196,18 @@ fn keep_bookings(edit board: Board, scenario: Scenario, previous: Plan, now: Tim
   displaced
 }
 
-// A ship is taken to have come as it was booked to, unless the scenario now says that it couldn't.
+fn check_reports(scenario: Scenario, previous: Plan, now: Time) fails ArrivalError {
+  claim succeeds == are_reports_possible(scenario, previous, now)
+
+  for name, vessel in scenario.vessels {
+    time = vessel.arrived else continue
+    if time.minute > now.minute { fail :after_now(name, time) }
+    if not previous.bookings.has(name) { fail :no_booking(name) }
+  }
+}
+
+// With no report of when it tied up, a ship is taken to have come as it was booked to, unless the
+// scenario now says that it couldn't.
 fn arrived_ships(scenario: Scenario, previous: Plan, now: Time) -> Map<Text, Booking> {
   claim if succeeds {
     every name: Text {
@@ -202,20 +221,22 @@ fn arrived_ships(scenario: Scenario, previous: Plan, now: Time) -> Map<Text, Boo
 
   var arrived = Map<Text, Booking>()
   for name, booking in previous.bookings {
-    if booking.arrival.minute > now.minute { continue }
     vessel = scenario.vessels.get(name) else {
       // If it's still there, the checker has to report it, since nothing says what room it takes.
-      if booking.departure.minute >= now.minute { arrived[name] = booking }
+      if booking.arrival.minute <= now.minute <= booking.departure.minute {
+        arrived[name] = booking
+      }
+
       continue
     }
 
-    if booking.arrival.minute < vessel.earliest_arrival.minute { continue }
-    done = Minutes.of(booking.arrival.minute + vessel.work_minutes())
+    was_due = vessel.earliest_arrival.minute <= booking.arrival.minute <= now.minute
+    if vessel.arrived is none and not was_due { continue }
+    arrival = vessel.arrived else booking.arrival
+    booked_minutes = booking.departure.minute - booking.arrival.minute
+    departure = Minutes.of(arrival.minute + max(booked_minutes, vessel.work_minutes()))
       else fail UnsafeAlongside { findings: [Finding { vessel: name, problem: :beyond_tide_data }] }
-    arrived[name] = Booking {
-      ..booking,
-      departure: Time { minute: max(done, booking.departure.minute) },
-    }
+    arrived[name] = Booking { ..booking, arrival, departure: Time { minute: departure } }
   }
 
   arrived

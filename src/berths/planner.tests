@@ -1,5 +1,5 @@
 import random
-import ./delays { Delay, Late, Stoppage, with_delays }
+import ./delays { Arrived, Delay, Late, Stoppage, with_delays }
 import ./model
 import ./samples { at, booking_of, calm_port, cargo_of, coaster, drafts_of, quay_of, tide_of }
 import ./scenario { Prediction, Vessel }
@@ -77,6 +77,10 @@ fn stopped(vessel: Text, minutes: Minutes) -> Delay {
   :stoppage(Stoppage { vessel, at_minute: 1, minutes })
 }
 
+fn arrived(vessel: Text, minute: Minutes) -> Delay {
+  :arrived(Arrived { vessel, time: at(minute) })
+}
+
 fn three_in_line() -> Scenario {
   falling_tide([("A", coaster()), ("B", coaster()), ("C", coaster())])
 }
@@ -101,6 +105,40 @@ test "a late ship takes the next free berth, and the others keep theirs" {
 test "a ship that overruns stays where it is, and only the one in its way moves" {
   expect after(stopped("A", 30), now: 50)
     == plan_of([("A", booking_of(5, 0, 130)), ("C", third), ("B", last)])
+}
+
+test "a ship that ties up out of turn keeps its place, and the one that was due there moves" {
+  port = with_delays(three_in_line(), [arrived("C", 0)])
+  previous = plan_of([("A", booking_of(5, 50, 150)), ("B", third), ("C", last)])
+  expect replan(port, previous, at(each(0, 49)))
+    == plan_of([("C", first), ("A", second), ("B", third)])
+
+  // By then A is taken to have come too.
+  expect replan(port, previous, at(50)) fails UnsafeAlongside {
+    findings: [Finding { problem: :overlaps(_), .. }],
+  }
+}
+
+test "a ship that has tied up stays for its booked length, or for its work if that's longer" {
+  port = with_delays(calm_port([("A", coaster())]), [arrived("A", 10)])
+  expect replan(port, plan_of([("A", booking_of(50, 500, 650))]), at(10))
+    == plan_of([("A", booking_of(50, 10, 160))])
+  expect replan(port, plan_of([("A", booking_of(50, 0, 1))]), at(900))
+    == plan_of([("A", booking_of(50, 10, 110))])
+  expect replan(
+    port,
+    plan_of([("A", booking_of(50, 0, 4_223_371_679))]),
+    at(10),
+  ) fails UnsafeAlongside { findings: [Finding { problem: :beyond_tide_data, .. }] }
+}
+
+test "an arrival that can't be true is reported before any ship that isn't safe" {
+  port = with_delays(three_in_line(), [stopped("A", 4_223_371_579), arrived("B", 60)])
+  expect replan(port, plan_of([("A", first), ("B", third)]), at(59)) fails ArrivalError.after_now(
+    "B",
+    _,
+  )
+  expect replan(port, plan_of([("A", second)]), at(150)) fails ArrivalError.no_booking("B")
 }
 
 test "a ship that has lost its berth goes before one that had none, and neither in the past" {
@@ -253,15 +291,19 @@ test "no scenario, plan or delay makes the planner panic" (
   more_tide: List<(Step, Height)>,
   booking: Booking,
   until: Minutes,
+  tied_up: Minutes,
   stoppage: Stoppage,
   now: Time,
 ) {
   var port = with_more_tide(drawn, more_tide)
+
+  // The first plan is made before any.
   for _, edit vessel in port.vessels { vessel.arrived = none }
   var previous = make_plan(port), delays = List<Delay>()
   if port.vessels.keys().first() is some(name) {
     delays.push(:stoppage(Stoppage { ..stoppage, vessel: name }))
     if each(false, true) { delays.push(late(name, until)) }
+    if each(false, true) { delays.push(arrived(name, min(tied_up, now.minute))) }
     if each(false, true) { previous.bookings[name] = booking }
   }
 
