@@ -29,6 +29,10 @@ fn Placed.new(vessel: Vessel, booking: Booking) -> Placed {
 
 internal fn Board.new(scenario: Scenario, arrived: Map<Text, Booking>, now: Minutes) -> Board {
   proved require is_allowed(scenario, arrived)
+  proved require every name, vessel in scenario.vessels {
+    vessel.arrived is none or arrived.has(name)
+  }
+
   claim result.is_sound(scenario)
   claim result.now == now and result.placed.is_empty()
   claim every name: Text { result.fixed.get(name)?.booking == arrived.get(name) }

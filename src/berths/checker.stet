@@ -132,6 +132,12 @@ fn overlaps_with(others: [(Text, Footprint)], footprint: Footprint) -> List<Prob
 }
 
 fn check_names(scenario: Scenario, plan: Plan) -> List<Finding> {
+  claim result.is_empty()
+    == ((every name, _ in scenario.vessels { plan.bookings.has(name) != plan.refused.has(name) })
+      and every name, _ in plan.refused {
+        scenario.vessels.get(name) is some(vessel) and vessel.arrived is none
+      })
+
   var findings = List<Finding>()
   for name, _ in scenario.vessels {
     if plan.bookings.has(name) == plan.refused.has(name) {

@@ -18,6 +18,7 @@ pub fn find_berth(
   taken: [Footprint],
   now: Minutes,
 ) -> Booking? {
+  proved require vessel.arrived is none  // A ship that has tied up is never given a fresh berth.
   claim if result is some(found) { is_open(scenario, vessel, taken, now, found) }
   claim every booking: Booking {
     if is_open(scenario, vessel, taken, now, booking) {
@@ -119,6 +120,7 @@ fn book_shallowest(scenario: Scenario, vessel: Vessel, spots: [Spot], arrival: M
 
 // Says why `find_berth` found nothing.
 pub fn explain_refusal(scenario: Scenario, vessel: Vessel, now: Minutes) -> Refusal {
+  proved require vessel.arrived is none
   claim is_true_reason(scenario, vessel, now, result)
   claim if result != :no_room {
     every booking: Booking { not could_have(scenario, vessel, now, booking) }

@@ -4,20 +4,21 @@ internal spec fn Board.booking(self, name: Text) -> Booking? { @ship(name)?.book
 
 spec fn Board.ship(self, name: Text) -> Placed? { @fixed.get(name) else @placed.get(name) }
 
-// Each booking on the board is allowed, and no two overlap.
+// Each booking on the board is allowed, no two overlap, and each ship that has tied up is fixed.
 internal spec fn Board.is_sound(self, scenario: Scenario) -> Bool {
-  every name: Text {
-    if @ship(name) is some(ship) {
-      scenario.vessels.get(name) is some(vessel)
-        and ship.footprint == Footprint(vessel, ship.booking)
-        and is_allowed_alone(scenario, vessel, ship.booking)
-        and every other_name: Text {
-          if other_name != name and @ship(other_name) is some(other) {
-            not other.footprint.overlaps(ship.footprint)
+  (every name, vessel in scenario.vessels { vessel.arrived is none or @fixed.has(name) })
+    and every name: Text {
+      if @ship(name) is some(ship) {
+        scenario.vessels.get(name) is some(vessel)
+          and ship.footprint == Footprint(vessel, ship.booking)
+          and is_allowed_alone(scenario, vessel, ship.booking)
+          and every other_name: Text {
+            if other_name != name and @ship(other_name) is some(other) {
+              not other.footprint.overlaps(ship.footprint)
+            }
           }
-        }
+      }
     }
-  }
 }
 
 // No ship that was on the earlier board has moved.

@@ -53,7 +53,9 @@ proof fn spot_is_open(
 ) {
   spec arrival = booking.arrival.minute
 
-  require knows_draft(vessel), booking.departure.minute == arrival + vessel.work_minutes()
+  require vessel.arrived is none,
+    knows_draft(vessel),
+    booking.departure.minute == arrival + vessel.work_minutes()
   require first_arrival(scenario, vessel, now) <= arrival <= last_arrival(scenario, vessel)
   require every ship in taken {
     if ship.arrival <= booking.departure.minute and ship.departure >= arrival { present.has(ship) }
