@@ -1,5 +1,5 @@
 // These tests run the real main on a simulated machine.
-import berths { Late, Stoppage }
+import berths { Late, Stoppage, Tide }
 import server/scenarios { CommandResult, run_command, write_file }
 
 const port_file: Str = embed "../examples/scenario.json"
@@ -178,6 +178,12 @@ test "predictions may be 60 minutes apart, but not 61, even where no ship stays"
     write_file("gap", port_file.replace("2027-01-08T00:00", "2027-01-08T00:01"))
     expect run_command("plan gap") == gap_in("gap", "2027-01-07T23:00:00Z", "2027-01-08T00:01:00Z")
   })
+}
+
+test "the library makes no tide of predictions with a gap" {
+  tide = [0, 60, 121].map(minute => Prediction { time: Time { minute }, height: 0 })
+  expect Tide.of(copy tide[..2]) is not none
+  expect Tide.of(tide) is none
 }
 
 type Step = Int where 1 <= it <= 70

@@ -139,6 +139,15 @@ def exercise(name, port):
             assert mended["bookings"][ship] == plan["bookings"][ship], ship
         plan = mended
 
+    # In the end every ship has tied up as it was booked to, which outranks its being late.
+    for ship, booking in plan["bookings"].items():
+        delays.append({"type": "arrived", "vessel": ship, "time": booking["arrival"]})
+        delays.append({"type": "late", "vessel": ship, "until": at(YEAR)})
+    save("delays", delays)
+    last = run("replan", name, "plan", "--delays", "delays", "--now", at(YEAR), exit_code=1)
+    assert json.loads(last)["bookings"] == plan["bookings"]
+    run("check", name, "plan", "--delays", "delays", exit_code=0)
+
 
 exercise("steady", scenario(4000, YEAR, YEAR))
 exercise("queue", scenario(1000, YEAR, 1))

@@ -58,9 +58,10 @@ fn random_arrivals(
   now: Minutes,
 ) -> List<Delay> {
   var reports = List<Delay>()
-  for vessel, _ in previous.bookings {
-    if port.vessels[vessel].arrived is not none or rng.chance(0.4) { continue }
-    report: Delay = :arrived(Arrived { vessel, time: at(max(0, now - rng.below(6))) })
+  for vessel, was in previous.bookings {
+    chance = if was.arrival.minute < now { 0.9 } else { 0.3 }
+    if port.vessels[vessel].arrived is not none or not rng.chance(chance) { continue }
+    report: Delay = :arrived(Arrived { vessel, time: at(max(0, now - rng.below(4))) })
     reported = model.delayed(port, [report])
     if model.allows_all(reported, arrived(reported, previous, now)) or rng.chance(0.05) {
       reports.push(report)
