@@ -17,7 +17,7 @@ All three exit with 1 here, since one ship is too deep for this port and the han
 |-|-|
 | 0 | Every ship has a berth, or the checked plan is safe |
 | 1 | A plan was printed but a ship was refused, or the checked plan has problems |
-| 2 | A file or an option is wrong |
+| 2 | A file or an option is wrong, or `plan` was given a ship that has tied up |
 | 3 | Output was lost |
 | 4 | A ship that has already arrived isn't safe, so `replan` printed no plan |
 
@@ -44,8 +44,18 @@ stern. The bow points to the quay's higher marks. `refused` gives each other shi
 **Delays** are a list. A ship is `late` `until` a time, or has a `stoppage` of its cargo work, which
 starts `at_minute` of its schedule and lasts some `minutes`. They aren't saved in the plan, so pass
 all the delays so far, in one file, to each later command. `late` means that the ship hasn't come, so
-a replan may give its place to another. Once it has tied up, put its real arrival in the plan, and
-take out any `late` that runs past that.
+a replan may give its place to another. Once it has tied up, add:
+
+    {"type": "arrived", "vessel": "Aurora", "time": "2027-01-06T03:00:00Z"}
+
+That says it tied up then, at the position of its booking, whether before or after the booked time.
+It outranks the ship's earliest arrival and every `late` for it. Stoppages count from the real arrival.
+- `replan` keeps the ship there from that time, for its booked length or for its work if that's
+  longer, and replans the others around it. If it isn't safe there, the exit code is 4.
+- `check` reports the ship unless it's booked to arrive at exactly that time.
+- `plan` has no booking to keep, and exits with 2.
+- Two different times for one ship are bad input. In a replan, so is a time after `now`, or a ship
+  with no booking. The same entry twice is harmless.
 
 ## The library
 berths.stet lists what it offers. It does no input or output. In your own project, run
@@ -72,7 +82,9 @@ fn main() {
 ```
 
 A `Scenario` can't hold a tide with a gap: reading one fails, `Tide.of` returns none, and building one
-without asking panics. `first_gap` says where it is.
+without asking panics. `first_gap` says where it is. `with_delays` records an `:arrived` delay in the
+vessel's `arrived`. `make_plan` then fails with an `ArrivalError`, as `replan` does if the time is
+after `now` or the ship has no booking.
 
 Ships are served in the order that they can arrive. Each gets its earliest safe minute, in the
 shallowest of the spots tried that will do. One that would be refused jumps the queue if all the ships in its way can
@@ -91,15 +103,18 @@ definitions, which are in src/berths/.
 - Each stay is within the tide data, each scheduled weight within the draft table, and each ship
   within the quay.
 - No two neighbouring predictions are more than 60 minutes apart.
-- No ship comes before it can, or leaves before its work is done.
+- A ship that's reported `arrived` is booked for exactly that time, and no other comes before it can.
+- No ship leaves before its work is done.
 - Each ship is either booked or refused.
 
 **Proved of refusals** (allowed.stet, refusals.stet). A booking is *allowed* if it keeps those rules
 with its water judged a minute at a time, on the safe side, as NOTES.md describes. So one that clears
 by less than a minute's change may be safe, and not allowed.
 - The checker passes each plan whose bookings are allowed, and that names just the scenario's ships,
-  each once. The planner still runs it on every answer, and it never finds a fault there.
-- The search for one ship's berth finds the earliest allowed one, at any millimetre of the quay.
+  each once, refusing none that's reported `arrived`. The planner still runs it on every answer, and
+  it never finds a fault there.
+- The search for one ship's berth finds the earliest allowed one, at any millimetre of the quay. It's
+  never run for a ship that's reported `arrived`, and `make_plan` fails just if there is one.
 - A ship is refused only if no allowed berth is left for it among the plan's bookings, and its reason
   is true. Both count only the time from its earliest arrival, and in a replan from `now`. Some
   other plan might still have fitted it in.
@@ -109,15 +124,22 @@ by less than a minute's change may be safe, and not allowed.
 - After stoppages, the schedule's weight is at every moment no less than the exact one, and at most a
   kilogram more for each stoppage. The schedule doesn't end before the work does.
 - No delay makes a ship seem to have less draft than it will, whatever the shape of its draft table.
-- Delays change nothing but a ship's earliest arrival, its schedule and, after a stoppage, its drafts.
+- Each `arrived` is recorded for its ship, wherever it is in the list, and none is made up. Two
+  different times for one ship are never accepted.
+- Delays change nothing but a ship's earliest and reported arrivals, its schedule and, after a
+  stoppage, its drafts.
 
-**Proved of a replan** (past.stet). It has to take the old plan's word for which ships have arrived:
-those booked until `now`, unless the scenario says that they couldn't come by then.
-- Each of those keeps its place and arrival, and stays until it was to leave or its work is done. No
-  other ship is sent into it, and none is booked in the past.
-- It gives up only if no allowed plan could leave those ships where they are.
+**Proved of a replan** (past.stet). The ships that have arrived are those reported `arrived`. For the
+rest it has to take the old plan's word: those booked until `now`, unless the scenario says that they
+couldn't come by then.
+- Each of those keeps its booked place, from its reported arrival or else its booked one. It stays for
+  its booked length, or for its work if that's longer. No other ship is sent into it, and no other is
+  booked in the past.
+- It rejects the reports just if one is after `now`, or of a ship with no booking. Otherwise it gives
+  up only if no allowed plan could leave those ships where they are.
 - A ship keeps a berth, though it may be moved, if its booking is still allowed and clashes with no
-  other that begins as early. A ship that has arrived counts for as long as it stays on.
+  other that begins as early. A ship that has arrived counts for as long as it stays on, and one
+  that's reported `arrived` counts whenever it was booked for.
 - If all the old bookings are still allowed and no ship is new, none of them changes.
 
 **Only tested.**
