@@ -39,6 +39,7 @@
 - The command refuses an option that's given twice.
 - A plan doesn't record its delays, so a command that isn't given them judges the undelayed ships.
 - A check doesn't question a plan's refusals, except that a ship reported `arrived` can't be refused.
+- A check holds a ship that's reported `arrived` to its time, but takes the plan's word for its place.
 - In a replan, a ship has arrived if it's reported `arrived`. So has any other that's booked at or
   before `now`, unless its earliest arrival is now after that booking. Its stay keeps its booked
   length, or is as long as its work if that's longer.

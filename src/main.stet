@@ -1,7 +1,7 @@
 // The command `berth`, which runs the library on JSON files.
 
 import berths {
-  ArrivalError, UnsafeAlongside, Curve, Delay, Plan, Prediction, Scenario, Time, check_plan,
+  ArrivalError, Curve, Delay, Plan, Prediction, Scenario, Time, UnsafeAlongside, check_plan,
   first_gap, make_plan, replan, with_delays,
 }
 import cli
