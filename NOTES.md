@@ -1,12 +1,12 @@
 # Notes
 
 ## Open questions about the spec
-- **What if a replan moved a late ship before anyone said that it had tied up?** `arrived` has no
-  position, so the ship is taken to lie where the plan that's passed in has it, and it's bad input if
-  that plan refused it. If it lies elsewhere, replan from the plan that it followed. The alternative
-  is to give the position in the entry.
-- **What if a ship that has tied up clashes with one that's only taken to have arrived?** Replanning
-  fails, since the other may really be there. If it isn't, report it `late`.
+- **How long does a delayed ship stay when it keeps its turn?** As long as its work, like any ship
+  that lost its booking, even if a handmade booking was longer. The alternative is to keep the booked
+  length, as a pushed ship does, which would push the others further.
+- **May a push take the room that another ship would have had?** It may, if that ship holds no berth
+  at the time: it's new, or it lost its booking too and is taken later. That ship can then wait longer
+  than with no `--push`, or be refused. The alternative is to count its loss against the push.
 
 ## Rules that must always hold
 1. Two ships that are there at the same time never overlap, clearances included.
@@ -22,6 +22,10 @@
 7. No delay makes a ship seem to have less draft than it will.
 8. A ship that's reported `arrived` is never moved or given another arrival time, and no other ship is
    sent into it.
+9. Pushing never takes a ship past its limit, brings it earlier, moves it along the quay or costs it
+   its berth.
+10. With any `--push`, a plan that nothing has disturbed comes back unchanged.
+11. `changes` names every ship whose booking or refusal differs, and no other.
 
 ## Other rules
 - The clearances that face each other add up, and all clearances stay within the quay.
@@ -45,12 +49,22 @@
   length, or is as long as its work if that's longer.
 - A replan fails if a ship that has arrived isn't safe, even one that has since left. If an `arrived`
   is bad input as well, that's what is reported.
+- `arrived` has no position, so the ship is taken to lie where the plan that's passed in has it. If it
+  lies elsewhere, replan from the plan that it followed.
+- A replan fails if a ship that has tied up clashes with one that's only taken to have arrived, since
+  the other may really be there. If it isn't, report it `late`.
 - The command only takes arrivals from the delays, and not from a scenario file.
 - A ship that has left stays in the plan until it's taken out of the scenario. A ship that's taken
   out loses its booking, but replanning fails if it's still alongside.
-- A replan keeps each other booking that's still safe, and of two that clash, the earlier. It moves a
-  safe one only for a delayed, displaced or new ship that would otherwise be refused. A ship that had a
-  booking never loses it to one that had none, and one that was refused before only gets free room.
+- A replan keeps each other booking that's still safe, and of two that clash, the earlier. Apart from
+  pushing, it moves a safe one only for a delayed, displaced or new ship that would otherwise be
+  refused. A ship that had a booking never loses it to one that had none, and one that was refused
+  before only gets free room.
+- A ship that lost its booking and has been placed again can be pushed for one that's ahead of it. It
+  keeps its new position, and its own wait counts toward its limit.
+- A ship that finds no berth in its turn gets any room that later pushes open, before it jumps the
+  queue.
+- `changes` replaces control characters in a name, as `check` does, so each ship takes one line.
 - Stoppages apply in order, each to the schedule that the earlier ones left. The weight during one is
   rounded up to a kilogram. If that changes it, and the ship's draft table falls anywhere as the
   weight rises, the table is deepened by its steepest fall per kilogram: 1 mm for a real ship. The
