@@ -3,6 +3,7 @@
 
 pub module
 
+import ./src/berths/changes
 import ./src/berths/checker
 import ./src/berths/curve
 import ./src/berths/delays as delaying
@@ -41,6 +42,13 @@ pub fn replan(scenario: Scenario, previous: Plan, now: Time) -> Plan
   planner.replan(scenario, previous, now)
 }
 
+// Returns each ship whose booking or refusal differs, in order of name by character code.
+pub fn changes_between(before: Plan, after: Plan) -> List<Change> fails BookedAndRefused {
+  claim same as changes.changes_between
+
+  changes.changes_between(before, after)
+}
+
 // Returns the first two neighbours that are over 60 minutes apart, which a Tide can't have.
 pub fn first_gap(tide: [Prediction]) -> Gap? {
   claim same as scenario.first_gap
@@ -64,6 +72,10 @@ pub type Curve<P: curve.Point> = curve.Curve<P>
 pub type Plan = plan.Plan
 pub type Booking = plan.Booking
 pub type Refusal = plan.Refusal
+
+pub type Change = changes.Change
+pub type Outcome = changes.Outcome
+pub type BookedAndRefused = changes.BookedAndRefused
 
 pub type Finding = checker.Finding
 pub type Problem = checker.Problem
