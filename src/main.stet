@@ -1,8 +1,8 @@
 // The command `berth`, which runs the library on JSON files.
 
 import berths {
-  ArrivalError, Curve, Delay, Plan, Prediction, Scenario, Time, UnsafeAlongside, check_plan,
-  first_gap, make_plan, replan, with_delays,
+  ArrivalError, Curve, Delay, Plan, Prediction, Scenario, Time, UnsafeAlongside, changes_between,
+  check_plan, first_gap, make_plan, replan, with_delays,
 }
 import cli
 import io
@@ -16,9 +16,10 @@ data Options {
 }
 
 type Command =
-  | plan(scenario: cli.File)                            // print a plan
-  | check(scenario: cli.File, plan: cli.File)           // list what's wrong with a plan
+  | plan(scenario: cli.File)  // print a plan
+  | check(scenario: cli.File, plan: cli.File)  // list what's wrong with a plan
   | replan(scenario: cli.File, plan: cli.File, Replan)  // mend a plan after delays
+  | changes(old: cli.File, new: cli.File)  // list the ships that differ between two plans
 
 data Replan {
   now: Time,  // ships booked until this time have arrived, unless they're late
@@ -117,6 +118,17 @@ fn mend(scenario: Scenario, previous: Plan, now: Time) -> u8 {
   print_plan(plan)
 }
 
+fn print_changes(before: Plan, after: Plan) -> u8 {
+  changes = changes_between(before, after) catch e { fail Failure.bad_input("{e}") }
+  if changes.is_empty() {
+    print("No changes.")
+    return 0
+  }
+
+  for change in changes { print(printf.replace_control_chars("{change}")) }
+  needs_attention
+}
+
 fn run() -> u8 {
   // If an option could be repeated, only the last --delays would count.
   options = cli.read<Options>("berth", reject_repeats: true, prints_help: false) catch e {
@@ -130,6 +142,10 @@ fn run() -> u8 {
     :check(scenario, plan) => check(read_scenario(scenario, options.delays), read<Plan>(plan))
     :replan(scenario, plan, when) =>
       mend(read_scenario(scenario, options.delays), read<Plan>(plan), when.now)
+    :changes(before, after) => {
+      if options.delays is not none { fail Failure.bad_input("`changes` doesn't take --delays") }
+      print_changes(read<Plan>(before), read<Plan>(after))
+    }
   }
 }
 

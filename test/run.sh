@@ -38,11 +38,15 @@ expect_exit 1 replan "$examples/scenario.json" plan.json --delays "$examples/del
 mv out new.json
 expect_exit 0 check "$examples/scenario.json" new.json --delays "$examples/delays.json"
 expect_text out 'The plan is safe: 4 booked, 1 refused.'
+expect_exit 1 changes plan.json new.json
+expect_text out '(+90 min)'
 
 expect_lost_output plan "$examples/scenario.json"
 expect_lost_output check "$examples/scenario.json" plan.json
 expect_lost_output check "$examples/scenario.json" "$examples/handmade.json"
 expect_lost_output replan "$examples/scenario.json" plan.json --now 2027-01-06T06:00:00Z
+expect_lost_output changes plan.json plan.json
+expect_lost_output changes plan.json new.json
 expect_lost_output --help
 
 expect_exit 0 replan --help
