@@ -261,6 +261,22 @@ pub fn earliest_berth(
   none
 }
 
+// Puts a booking back a minute at a time, until it's allowed.
+pub fn put_back(
+  port: Scenario,
+  vessel: Vessel,
+  wanted: Booking,
+  others: Map<Text, Booking>,
+) -> Booking? {
+  for wait in 0..=last_minute {
+    booking =
+      booking_of(wanted.position, wanted.arrival.minute + wait, wanted.departure.minute + wait)
+    if allows(port, vessel, booking, others) { return booking }
+  }
+
+  none
+}
+
 // Returns the first reason that applies, or none if there's a berth for the ship.
 pub fn refusal(port: Scenario, vessel: Vessel, others: Map<Text, Booking>, now: Int) -> Refusal? {
   if metres_taken(vessel, 0).size

@@ -5,7 +5,7 @@ import ./curve
 import ./plan { Booking, Refusal }
 import ./refusals { could_have, is_true_reason }
 import ./scenario { Scenario, Vessel }
-import ./space { Footprint, Spot, free_spots, has_its_depth, is_free, is_matched }
+import ./space { Footprint, Spot, free_spots, has_its_depth, is_free, is_matched, least_depth }
 import ./units { Distance, Minutes, Time }
 import ./water { first_afloat_arrival, first_shortfall, knows_draft }
 
@@ -62,7 +62,14 @@ pub fn find_berth(
     // No better spot can open until a ship has left, so till then only the tide can help.
     until = min(latest, present.min_by(ship => ship.departure)?.departure else latest)
     if spots.last() is some(deepest)
-        and first_afloat_arrival(scenario, vessel, deepest.depth, arrival, until) is some(afloat) {
+        and first_afloat_arrival(
+          scenario,
+          vessel,
+          deepest.depth,
+          vessel.work_minutes(),
+          arrival,
+          until,
+        ) is some(afloat) {
       if afloat == arrival {
         booking = book_shallowest(scenario, vessel, spots, arrival)
         proof spot_is_open(scenario, vessel, taken, now, present, spots, booking)
@@ -115,6 +122,59 @@ fn book_shallowest(scenario: Scenario, vessel: Vessel, spots: [Spot], arrival: M
     position: spots[enough].position,
     arrival: Time { minute: arrival },
     departure: Time { minute: departure },
+  }
+}
+
+// A position and a length of stay, and the first and last minutes at which the stay may begin.
+pub data Slot { position: Distance, stay: Minutes, earliest: Minutes, latest: Minutes }
+  where stay > 0
+
+pub spec fn Slot.holds(self, booking: Booking) -> Bool {
+  booking.position == @position
+    and booking.departure.minute == booking.arrival.minute + @stay
+    and @earliest <= booking.arrival.minute <= @latest
+}
+
+// Returns the earliest allowed booking in the slot, if there's any.
+pub fn find_time(scenario: Scenario, vessel: Vessel, taken: [Footprint], slot: Slot) -> Booking? {
+  proved require vessel.arrived is none
+  claim if result is some(found) {
+    slot.holds(found) and is_open(scenario, vessel, taken, 0, found)
+  }
+
+  claim every booking: Booking {
+    if slot.holds(booking) and is_open(scenario, vessel, taken, 0, booking) {
+      result is some(found) and found.arrival.minute <= booking.arrival.minute
+    }
+  }
+
+  Slot { position, stay, .. } = slot
+  from = position - vessel.stern_clearance
+  to = position + vessel.length + vessel.bow_clearance
+  if from < scenario.quay_start() or to > scenario.quay_end() or not knows_draft(vessel) {
+    return none
+  }
+
+  depth = try least_depth(scenario.quay, position, position + vessel.length)
+  earliest = first_arrival(scenario, vessel, slot.earliest)
+  latest = min(slot.latest, scenario.tide_end().minute - stay)
+  if earliest > latest or stay < vessel.work_minutes() { return none }
+
+  var arrival = try first_afloat_arrival(scenario, vessel, depth, stay, earliest, latest)
+  in_the_way = taken
+    .filter(ship => ship.departure >= earliest and ship.from < to and from < ship.to)
+    .sorted_by(ship => ship.arrival)
+  for ship in in_the_way {
+    if ship.arrival > arrival + stay { break }
+    if ship.departure < arrival { continue }
+    if ship.departure >= latest { return none }
+    arrival = try first_afloat_arrival(scenario, vessel, depth, stay, ship.departure + 1, latest)
+  }
+
+  Booking {
+    position,
+    arrival: Time { minute: arrival },
+    departure: Time { minute: arrival + stay },
   }
 }
 

@@ -80,3 +80,43 @@ test "a reason that wouldn't hold for an earlier arrival says so" (seed: u64) {
     }
   }
 }
+
+fn in_slot(port: Scenario, others: [Booking], latest: Minutes = 1000) -> Booking? {
+  taken = others.map(other => Footprint(coaster(), other))
+  find_time(port, coaster(), taken, Slot { position: 5, stay: 150, earliest: 10, latest })
+}
+
+test "a ship waits for its slot's position, until the slot's last minute" {
+  expect in_slot(calm_port([]), [booking_of(105, 0, 100)]) == booking_of(5, 10, 160)
+  expect in_slot(calm_port([]), [booking_of(5, 0, 100)], latest: 101) == booking_of(5, 101, 251)
+  expect in_slot(calm_port([]), [booking_of(5, 0, 100)], latest: 100) is none
+}
+
+test "a ship waits out a low tide that falls after its work, but within its slot's stay" {
+  tide = tide_of([(0, 0), (139, 0), (140, -9), (141, 0), (999, 0)])
+  expect in_slot(Scenario { ..calm_port([]), tide }, []) == booking_of(5, 141, 291)
+}
+
+test "the search finds the same time in a slot as the model does" (seed: u64) {
+  var rng = random.new(seed), others = Map<Text, Booking>()
+  port = if rng.chance(0.5) { model.random_port(edit rng) } else { model.busy_port(edit rng) }
+  for name, vessel in port.vessels {
+    wanted = model.random_booking(edit rng)
+    slot = Slot {
+      position: wanted.position,
+      stay: wanted.departure.minute - wanted.arrival.minute,
+      earliest: wanted.arrival.minute,
+      latest: rng.below(model.last_minute),
+    }
+
+    taken = others.map((other, booking) => Footprint(port.vessels[other], booking))
+    found = find_time(port, vessel, taken, slot)
+    if model.put_back(port, vessel, wanted, others) is some(booking)
+        and booking.arrival.minute <= slot.latest {
+      expect found == booking
+      others[name] = booking
+    } else {
+      expect found is none
+    }
+  }
+}

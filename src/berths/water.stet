@@ -1,6 +1,6 @@
 // Whether a ship stays afloat, as the tide moves and its cargo changes.
 
-import ./allowed { clears, clears_work, depth_in_minute, draft_in_minute }
+import ./allowed { clears, depth_in_minute, draft_in_minute }
 import ./curve { Ratio, bounds_at, bounds_over, covers, first_reaching, value_at }
 import ./scenario { Scenario, Vessel }
 import ./units { Height, Metres, Minutes }
@@ -106,36 +106,33 @@ pub fn knows_draft(vessel: Vessel) -> Bool {
   vessel.cargo.all(load => covers(vessel.drafts, load.tonnes.units, load.tonnes.units))
 }
 
-// Returns the first arrival between two times that keeps the ship afloat until its work is done.
+// Returns the first arrival between two times that keeps the ship afloat for a stay this long.
 pub fn first_afloat_arrival(
   scenario: Scenario,
   vessel: Vessel,
   depth: Height,
+  stay: Minutes,
   earliest: Minutes,
   latest: Minutes,
 ) -> Minutes? {
-  require earliest <= latest, covers(scenario.tide, earliest, latest + vessel.work_minutes())
+  require stay > 0, earliest <= latest, covers(scenario.tide, earliest, latest + stay)
   claim if result is some(found) {
-    earliest <= found <= latest and clears_work(scenario, vessel, found, depth)
+    earliest <= found <= latest and clears(scenario, vessel, found, depth, found, found + stay)
   }
 
   claim every sooner in earliest..(result else latest + 1) {
-    not clears_work(scenario, vessel, sooner, depth)
+    not clears(scenario, vessel, sooner, depth, sooner, sooner + stay)
   }
 
   var arrival = earliest
   loop {
     // No arrival that's skipped would have done.
-    invariant every sooner in earliest..arrival { not clears_work(scenario, vessel, sooner, depth) }
+    invariant every sooner in earliest..arrival {
+      not clears(scenario, vessel, sooner, depth, sooner, sooner + stay)
+    }
 
-    minute = first_shortfall(
-      scenario,
-      vessel,
-      arrival,
-      depth,
-      arrival,
-      arrival + vessel.work_minutes(),
-    ) else return arrival
+    minute =
+      first_shortfall(scenario, vessel, arrival, depth, arrival, arrival + stay) else return arrival
 
     // That minute of the work stays short of water until it's put off to a tide that's high enough.
     elapsed = minute - arrival
