@@ -34,12 +34,12 @@ pub fn with_delays(take scenario: Scenario, delays: [Delay]) -> Scenario fails D
 }
 
 // Mends a plan for a scenario that has changed, and leaves the ships that have arrived where they
-// are.
-pub fn replan(scenario: Scenario, previous: Plan, now: Time) -> Plan
+// are. A ship may be put back by up to `push` minutes, to let one that's ahead of it keep its turn.
+pub fn replan(scenario: Scenario, previous: Plan, now: Time, push: PushLimit = 0) -> Plan
     fails UnsafeAlongside | ArrivalError {
   claim same as planner.replan
 
-  planner.replan(scenario, previous, now)
+  planner.replan(scenario, previous, now, push)
 }
 
 // Returns each ship whose booking or refusal differs, in order of name by character code.
@@ -95,4 +95,5 @@ pub type Height = units.Height
 pub type Tonnes = units.Tonnes
 pub type Weight = units.Weight
 pub type Minutes = units.Minutes
+pub type PushLimit = units.PushLimit
 pub type Time = units.Time

@@ -6,11 +6,11 @@ import ./plan { Booking, Plan, Refusal }
 import ./refusals { could_have, is_true_reason, refuses_truly }
 import ./safety
 import ./scenario { Scenario, Vessel }
-import ./search { explain_refusal, find_berth }
+import ./search { Slot, explain_refusal, find_berth, find_time }
 import ./space { Footprint }
-import ./units { Minutes }
+import ./units { Minutes, PushLimit }
 
-part proofs/board
+part pushing, proofs/board
 
 internal type Board {
   pub readonly now: Minutes,  // No ship is placed before this.

@@ -13,7 +13,7 @@ import ./plan { Booking, Plan, Refusal }
 import ./refusals { refuses_truly }
 import ./safety { is_safe }
 import ./scenario { Scenario }
-import ./units { Minutes, Time }
+import ./units { Minutes, PushLimit, Time }
 
 part proofs/planner
 
@@ -57,7 +57,10 @@ pub data UnsafeAlongside { findings: List<Finding> }
 // A ship that has arrived stays where it is until its work is done. The other bookings stand if
 // they're still safe. Ships that lost theirs are placed next, then new ones, and last those that
 // were refused before.
-pub fn replan(scenario: Scenario, previous: Plan, now: Time) -> Plan
+//
+// So that a ship which lost its booking can keep its turn, those behind it may be put back by up to
+// `push` minutes from their arrivals in the previous plan.
+pub fn replan(scenario: Scenario, previous: Plan, now: Time, push: PushLimit) -> Plan
     fails UnsafeAlongside | ArrivalError {
   claim if succeeds { is_safe(scenario, result.bookings) }
   claim if succeeds {
@@ -112,7 +115,9 @@ pub fn replan(scenario: Scenario, previous: Plan, now: Time) -> Plan
   var refused = Map<Text, Refusal>()
   spec kept = board
   prove if is_allowed(scenario, previous.bookings) { displaced.is_empty() }
-  board.place_all(scenario, by_earliest_arrival(scenario, displaced), edit refused)
+  queue = by_earliest_arrival(scenario, displaced)
+  if push > 0 { board.keep_turns(scenario, previous, queue, push) }
+  board.place_all(scenario, queue, edit refused)
   prove if displaced.is_empty() { refused.is_empty() }
   board.make_room(scenario, edit refused)
 

@@ -95,6 +95,7 @@ fn after(delay: Delay, now: Minutes) -> Plan {
     with_delays(three_in_line(), [delay]),
     plan_of([("A", first), ("B", second), ("C", third)]),
     at(now),
+    push: 0,
   )
 }
 
@@ -110,53 +111,61 @@ test "a ship that overruns stays where it is, and only the one in its way moves"
 test "a ship that ties up out of turn keeps its place, and the one that was due there moves" {
   port = with_delays(three_in_line(), [arrived("C", 0)])
   previous = plan_of([("A", booking_of(5, 50, 150)), ("B", third), ("C", last)])
-  expect replan(port, previous, at(each(0, 49)))
+  expect replan(port, previous, at(each(0, 49)), push: 0)
     == plan_of([("C", first), ("A", second), ("B", third)])
 
   // By then A is taken to have come too.
-  expect replan(port, previous, at(50)) fails UnsafeAlongside {
+  expect replan(port, previous, at(50), push: 0) fails UnsafeAlongside {
     findings: [Finding { problem: :overlaps(_), .. }],
   }
 }
 
 test "a ship that has tied up stays for its booked length, or for its work if that's longer" {
   port = with_delays(calm_port([("A", coaster())]), [arrived("A", 10)])
-  expect replan(port, plan_of([("A", booking_of(50, 500, 650))]), at(10))
+  expect replan(port, plan_of([("A", booking_of(50, 500, 650))]), at(10), push: 0)
     == plan_of([("A", booking_of(50, 10, 160))])
-  expect replan(port, plan_of([("A", booking_of(50, 0, 1))]), at(900))
+  expect replan(port, plan_of([("A", booking_of(50, 0, 1))]), at(900), push: 0)
     == plan_of([("A", booking_of(50, 10, 110))])
   expect replan(
     port,
     plan_of([("A", booking_of(50, 0, 4_223_371_679))]),
     at(10),
+    push: 0,
   ) fails UnsafeAlongside { findings: [Finding { problem: :beyond_tide_data, .. }] }
 }
 
 test "an arrival that can't be true is reported before any ship that isn't safe" {
   port = with_delays(three_in_line(), [stopped("A", 4_223_371_579), arrived("B", 60)])
-  expect replan(port, plan_of([("A", first), ("B", third)]), at(59)) fails ArrivalError.after_now(
-    "B",
-    _,
-  )
-  expect replan(port, plan_of([("A", second)]), at(150)) fails ArrivalError.no_booking("B")
+  expect replan(
+    port,
+    plan_of([("A", first), ("B", third)]),
+    at(59),
+    push: 0,
+  ) fails ArrivalError.after_now("B", _)
+  expect replan(port, plan_of([("A", second)]), at(150), push: 0) fails ArrivalError.no_booking("B")
 }
 
 test "a ship that has lost its berth goes before one that had none, and neither in the past" {
-  plan = replan(with_delays(three_in_line(), [late("B", 110)]), plan_of([("B", second)]), at(202))
+  plan = replan(
+    with_delays(three_in_line(), [late("B", 110)]),
+    plan_of([("B", second)]),
+    at(202),
+    push: 0,
+  )
   expect plan.bookings["B"] == third and plan.bookings["A"] == last
 }
 
 test "of two bookings that clash, the earlier stands, or in a tie the first listed" {
   port = falling_tide([("A", coaster()), ("B", coaster())])
-  expect replan(port, plan_of([("A", booking_of(5, 250, 350)), ("B", third)]), at(150))
+  expect replan(port, plan_of([("A", booking_of(5, 250, 350)), ("B", third)]), at(150), push: 0)
     == plan_of([("B", third), ("A", last)])
-  expect replan(port, plan_of([("B", third), ("A", third)]), at(150))
+  expect replan(port, plan_of([("B", third), ("A", third)]), at(150), push: 0)
     == plan_of([("B", third), ("A", last)])
 }
 
 test "a ship alongside that would now ground is reported, and isn't moved" {
   port = with_delays(falling_tide([("deep", deep(0))]), [stopped("deep", 60)])
-  expect replan(port, plan_of([("deep", first)]), at(50)) fails UnsafeAlongside {
+  expect replan(port, plan_of([("deep", first)]), at(50), push: 0) fails UnsafeAlongside {
     findings: [Finding { problem: :too_shallow(_), .. }],
   }
 }
@@ -173,8 +182,8 @@ test "a ship alongside whose work would outlast the tide data is reported" {
 
 test "a ship that's no longer in the scenario is dropped, unless it's still alongside" {
   previous = plan_of([("gone", second)])
-  expect replan(calm_port([]), previous, at(each(100, 202))) == plan_of([])
-  expect replan(calm_port([]), previous, at(each(101, 201))) fails UnsafeAlongside {
+  expect replan(calm_port([]), previous, at(each(100, 202)), push: 0) == plan_of([])
+  expect replan(calm_port([]), previous, at(each(101, 201)), push: 0) fails UnsafeAlongside {
     findings: [Finding { problem: :unknown_vessel, .. }],
   }
 }
@@ -182,12 +191,12 @@ test "a ship that's no longer in the scenario is dropped, unless it's still alon
 test "a booking is moved for a new ship that needs its tide, but not for one already refused" {
   port = falling_tide([("A", coaster()), ("deep", deep(0))])
   previous = plan_of([("A", second)])
-  expect replan(port, previous, at(10))
+  expect replan(port, previous, at(10), push: 0)
     == plan_of([("deep", booking_of(5, 10, 110)), ("A", booking_of(5, 111, 211))])
 
   with_refusal = Plan { ..previous, refused: Map.of_pairs([("deep", :no_room)]) }
-  expect replan(port, with_refusal, at(10)) == with_refusal
-  expect replan(port, with_refusal, at(0)) == plan_of([("deep", first), ("A", second)])
+  expect replan(port, with_refusal, at(10), push: 0) == with_refusal
+  expect replan(port, with_refusal, at(0), push: 0) == plan_of([("deep", first), ("A", second)])
 }
 
 test "a new ship doesn't take the room that's needed to let a delayed one back in" {
@@ -201,6 +210,7 @@ test "a new ship doesn't take the room that's needed to let a delayed one back i
     with_delays(port, [late("deep", 10)]),
     plan_of([("deep", first), ("A", second)]),
     at(5),
+    push: 0,
   )
     == Plan {
       bookings: Map.of_pairs([("deep", booking_of(5, 10, 110)), ("A", booking_of(5, 111, 211))]),
@@ -226,7 +236,7 @@ test "no booking is moved for a ship that can have a berth which another move ha
     ("slow", booking_of(5, 102, 502)),
     ("B", booking_of(5, 503, 603)),
   ])
-  expect replan(port, previous, at(0)) == plan_of([
+  expect replan(port, previous, at(0), push: 0) == plan_of([
     ("A", booking_of(5, 1, 101)),
     ("deepest", booking_of(5, 150, 250)),
     ("deep", booking_of(5, 251, 351)),
@@ -239,7 +249,7 @@ test "with no delay, replanning changes no booking" (seed: u64) {
   var rng = random.new(seed)
   port = model.random_port(edit rng)
   previous = make_plan(port)
-  plan = replan(port, previous, at(rng.below(40)))
+  plan = replan(port, previous, at(rng.below(40)), push: 0)
   expect previous.bookings.all((name, booking) => plan.bookings.get(name) == booking)
 }
 
@@ -259,11 +269,14 @@ test "the model allows each new plan, and agrees with each refusal or failure" (
   }
 
   if not model.allows_all(delayed, alongside) {
-    expect replan(with_delays(port, delays), previous, at(now)) fails UnsafeAlongside { .. }
+    expect replan(with_delays(port, delays), previous, at(now), push: 0) fails UnsafeAlongside {
+      ..,
+    }
+
     return
   }
 
-  plan = replan(with_delays(port, delays), previous, at(now))
+  plan = replan(with_delays(port, delays), previous, at(now), push: 0)
   expect model.allows_all(delayed, plan.bookings)
   expect alongside.all((name, booking) => plan.bookings.get(name) == booking)
   expect plan.bookings.all((name, booking) => alongside.has(name) or booking.arrival.minute >= now)
@@ -308,6 +321,6 @@ test "no scenario, plan or delay makes the planner panic" (
   }
 
   delayed = with_delays(port, delays) catch _ { return }
-  plan = replan(delayed, previous, now) catch _ { return }
+  plan = replan(delayed, previous, now, push: 0) catch _ { return }
   expect check_plan(delayed, plan) == []
 }

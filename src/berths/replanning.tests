@@ -32,11 +32,14 @@ fn rounds(edit rng: Rng, reports_arrivals: Bool) -> List<Round> {
 
     delayed = model.delayed(port, delays)
     if not model.allows_all(delayed, arrived(delayed, previous, now)) {
-      expect replan(with_delays(port, delays), previous, at(now)) fails UnsafeAlongside { .. }
+      expect replan(with_delays(port, delays), previous, at(now), push: 0) fails UnsafeAlongside {
+        ..,
+      }
+
       break
     }
 
-    plan = replan(with_delays(port, delays), previous, at(now))
+    plan = replan(with_delays(port, delays), previous, at(now), push: 0)
     played.push(Round { port: delayed, previous, now, plan })
     previous = plan
     now += rng.below(8)
@@ -178,8 +181,9 @@ test "a safe booking is never lost, and only moves if a ship would otherwise be 
 
 test "with no further delay, replanning a new plan changes no booking" (seed: u64) {
   each_round(seed, round => {
-    expect replan(round.port, round.plan, at(round.now)) == round.plan
-    expect replan(round.port, round.plan, at(round.now + 5)).bookings == round.plan.bookings
+    expect replan(round.port, round.plan, at(round.now), push: 0) == round.plan
+    expect replan(round.port, round.plan, at(round.now + 5), push: 0).bookings
+      == round.plan.bookings
   })
 }
 
@@ -187,7 +191,7 @@ test "a ship that had a booking never loses it to one that had none" (seed: u64)
   each_round(seed, round => {
     var without_them = copy round.port
     without_them.vessels.retain((name, _) => round.previous.bookings.has(name))
-    for name, _ in replan(without_them, round.previous, at(round.now)).bookings {
+    for name, _ in replan(without_them, round.previous, at(round.now), push: 0).bookings {
       expect round.plan.bookings.has(name)
     }
   })

@@ -2,7 +2,7 @@
 
 import json { Json }
 import ./curve { Curve, Point, X, Y }
-import ./units { Distance, Height, Minutes, Time, Weight }
+import ./units { Distance, Height, Minutes, PushLimit, Time, Weight }
 
 pub data Scenario is Json {
   quay: Quay,
@@ -52,6 +52,7 @@ pub data Vessel {
   earliest_arrival: Time,
   cargo: Schedule,
   drafts: Curve<DraftRow>,
+  max_push: PushLimit? = none,  // It applies if it's less than the replan's own limit.
   arrived: Time? = none,  // When a delay says that it tied up. That outranks its earliest arrival.
 }
 

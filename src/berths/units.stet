@@ -17,6 +17,9 @@ const last_minute = 4_223_371_679
 
 pub type Minutes = Int where 0 <= it <= last_minute
 
+// The most minutes that a ship may be put back for another.
+pub type PushLimit = Int where it >= 0
+
 // A whole minute, which is read and written as in 2027-01-06T08:30:00Z.
 pub data Time { minute: Minutes }
 

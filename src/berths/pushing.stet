@@ -1,0 +1,109 @@
+// Lets a ship that lost its booking keep its turn, by pushing back the ships behind it.
+
+part of board
+
+// Places the ships in the order given, each in its old turn if that stands, and else in free room.
+// One that gets neither is left off the board, and isn't refused yet, since a later push may open
+// room for it.
+internal fn Board.keep_turns(
+  edit self,
+  scenario: Scenario,
+  previous: Plan,
+  queue: [Text],
+  push: PushLimit,
+) {
+  // Each ship is ahead of those that follow it here.
+  line = previous.bookings.keys().sorted_by(name => previous.bookings[name].arrival.minute)
+  for name in queue {
+    if not @has(name) { @keep_turn(scenario, previous, line, name, push) }
+  }
+}
+
+fn Board.keep_turn(
+  edit self,
+  scenario: Scenario,
+  previous: Plan,
+  line: [Text],
+  name: Text,
+  push: PushLimit,
+) {
+  vessel = scenario.vessels[name]
+  in_free_room = find_berth(scenario, vessel, @taken(), @now)
+  if @try_turn(scenario, previous, line, name, push, in_free_room) is some(moves) {
+    for moved, ship in moves { @placed[moved] = ship }
+  } else if in_free_room is some(booking) {
+    @placed[name] = Placed(vessel, booking)
+  }
+}
+
+// Returns where the ship and those that it pushes would go, or none if that doesn't stand.
+fn Board.try_turn(
+  self,
+  scenario: Scenario,
+  previous: Plan,
+  line: [Text],
+  name: Text,
+  push: PushLimit,
+  in_free_room: Booking?,
+) -> Map<Text, Placed>? {
+  turn = line.find(name) else panic("it had a booking")
+  var ahead = @footprints_of(line[..turn])
+  vessel = scenario.vessels[name]
+  was = previous.bookings[name]
+  booking = try find_time(scenario, vessel, ahead, Slot {
+    position: was.position,
+    stay: vessel.work_minutes(),
+    earliest: max(@now, was.arrival.minute),
+    latest: scenario.tide_end().minute,
+  })
+
+  var moves = Map.of_pairs([(name, Placed(vessel, booking))]), added_minutes = 0
+  ahead.push(moves[name].footprint)
+  for other in line[turn + 1..] {
+    var ship = @placed.get(other) else continue
+
+    // It was clear of every ship before, so it can only clash with one that has moved.
+    if moves.any((_, moved) => moved.footprint.overlaps(ship.footprint)) {
+      its_vessel = scenario.vessels[other]
+      later = try pushed(scenario, its_vessel, previous.bookings[other], ship.booking, ahead, push)
+      added_minutes += later.arrival.minute - ship.booking.arrival.minute
+      ship = Placed(its_vessel, later)
+      moves[other] = ship
+
+      // Further pushes could only add more, and they might run through the whole plan.
+      if not is_worth_it(booking, in_free_room, added_minutes) { return none }
+    }
+
+    ahead.push(ship.footprint)
+  }
+
+  if is_worth_it(booking, in_free_room, added_minutes) { moves } else { none }
+}
+
+// The room that's taken by the ships that have arrived, and by any of these that hold a berth.
+fn Board.footprints_of(self, names: [Text]) -> List<Footprint> {
+  @fixed.map((_, ship) => ship.footprint) + names.filter_map(name => @placed.get(name)?.footprint)
+}
+
+// Puts back the booking that a ship holds. Its limit counts from the one in the old plan.
+fn pushed(
+  scenario: Scenario,
+  vessel: Vessel,
+  was: Booking,
+  held: Booking,
+  ahead: [Footprint],
+  push: PushLimit,
+) -> Booking? {
+  limit = min(push, vessel.max_push else push)
+  find_time(scenario, vessel, ahead, Slot {
+    position: held.position,
+    stay: held.departure.minute - held.arrival.minute,
+    earliest: held.arrival.minute + 1,
+    latest: was.arrival.minute + min(limit, scenario.tide_end().minute - was.arrival.minute),
+  })
+}
+
+fn is_worth_it(in_turn: Booking, in_free_room: Booking?, added_minutes: Int) -> Bool {
+  otherwise = in_free_room else return true
+  added_minutes < otherwise.arrival.minute - in_turn.arrival.minute
+}

@@ -1,0 +1,148 @@
+// Examples of a delayed ship keeping its turn.
+
+import ./changes { changes_between }
+import ./delays { Delay, Late, Stoppage, with_delays }
+import ./plan { Booking, Plan }
+import ./planner { make_plan, replan }
+import ./samples { at, booking_of, calm_port, cargo_of, drafts_of, quay_of, tide_of }
+import ./scenario { Scenario, Vessel }
+import ./units { Distance, Minutes, PushLimit, Time }
+
+// A time on 6 January 2027.
+fn clock(time: Str) -> Minutes {
+  Time.read("2027-01-06T{time}:00Z")?.minute else panic("that's a time")
+}
+
+fn ship(earliest: Str) -> Vessel {
+  Vessel {
+    length: 80,
+    stern_clearance: 10,
+    bow_clearance: 10,
+    earliest_arrival: at(clock(earliest)),
+    cargo: cargo_of([(0, 0), (240, 1000)]),
+    drafts: drafts_of([(0, 5), (1000, 5)]),
+  }
+}
+
+// One ship fits at a time.
+fn small_port() -> Scenario {
+  Scenario {
+    ..calm_port([
+      ("A", ship("02:00")),
+      ("B", ship("02:00")),
+      ("C", ship("02:00")),
+      ("D", ship("16:00")),
+    ]),
+    quay: quay_of([(0, 100, 10)]),
+    tide: tide_of([(clock("00:00"), 0), (clock("00:00") + 48 * 60, 0)]),
+  }
+}
+
+fn stay(name: Text, from: Str, minutes: Minutes = 240, position: Distance = 10) -> (Text, Booking) {
+  (name, booking_of(position, clock(from), clock(from) + minutes))
+}
+
+fn late(vessel: Text, until: Str) -> Delay { :late(Late { vessel, until: at(clock(until)) }) }
+
+// Replans the port's own plan unless it's given another, and returns the bookings that changed.
+fn moves(
+  port: Scenario,
+  delays: [Delay],
+  push: PushLimit,
+  now: Str = "01:00",
+  booked: [(Text, Booking)] = [],
+) -> List<(Text, Booking)> {
+  previous = if booked.is_empty() {
+    make_plan(port)
+  } else {
+    Plan { bookings: Map.of_pairs(booked) }
+  }
+
+  plan = replan(with_delays(port, delays), previous, at(clock(now)), push)
+  expect plan.refused.is_empty()
+  plan.bookings
+    .map((name, booking) => (name, booking))
+    .filter(((name, booking)) => previous.bookings.get(name) != booking)
+}
+
+expect make_plan(small_port()).bookings
+  == Map.of_pairs([stay("A", "02:00"), stay("B", "06:01"), stay("C", "10:02"), stay("D", "16:00")])
+
+test "a late ship pushes those behind it, and only their limits matter" {
+  var port = small_port()
+  if each(false, true) {
+    for name in ["A", "D"] { port.vessels[name].max_push = 0 }
+  }
+
+  expect moves(port, [late("A", "03:00")], each(60, Int.max_value()))
+    == [stay("A", "03:00"), stay("B", "07:01"), stay("C", "11:02")]
+}
+
+test "nobody is pushed if one ship would pass the smaller of its limits" {
+  (own_limit, push) = each((59, 600), (600, 59))
+  var port = small_port()
+  port.vessels["C"].max_push = own_limit
+  expect moves(port, [late("A", "03:00")], push) == [stay("A", "20:01")]
+}
+
+test "nobody is pushed for a ship that can come as soon in free room" {
+  previous = make_plan(small_port()).bookings.map((name, booking) => (name, booking))
+  port = Scenario { ..small_port(), quay: quay_of([(0, 200, 10)]) }
+  expect moves(port, [late("A", "03:00")], 600, booked: previous)
+    == [stay("A", "03:00", position: 110)]
+}
+
+test "a push has to save more minutes than it adds" {
+  var port = small_port()
+  port.vessels.retain((name, _) => name != "D")
+  expect moves(port, [late("A", "06:00")], 600)
+    == [stay("A", "06:00"), stay("B", "10:01"), stay("C", "14:02")]
+  expect moves(port, [late("A", "06:01")], 600) == [stay("A", "14:03")]
+}
+
+const overrun: Delay = :stoppage(Stoppage { vessel: "A", at_minute: 60, minutes: 30 })
+
+test "a ship that's displaced by an overrun keeps its turn" {
+  expect moves(small_port(), [overrun], 30, now: "03:00")
+    == [stay("A", "02:00", 270), stay("B", "06:31"), stay("C", "10:32")]
+  expect moves(small_port(), [overrun], 29, now: "03:00")
+    == [stay("A", "02:00", 270), stay("B", "20:01")]
+}
+
+test "the changes show who was pushed, and how far" {
+  previous = make_plan(small_port())
+  plan = replan(with_delays(small_port(), [overrun]), previous, at(clock("03:00")), 30)
+  expect changes_between(previous, previous) == []
+  expect changes_between(previous, plan).map(change => "{change}") == [
+    "A: 10.000 m, 2027-01-06T02:00:00Z to 2027-01-06T06:00:00Z -> 10.000 m, 2027-01-06T02:00:00Z to 2027-01-06T06:30:00Z",
+    "B: 10.000 m, 2027-01-06T06:01:00Z to 2027-01-06T10:01:00Z -> 10.000 m, 2027-01-06T06:31:00Z to 2027-01-06T10:31:00Z (+30 min)",
+    "C: 10.000 m, 2027-01-06T10:02:00Z to 2027-01-06T14:02:00Z -> 10.000 m, 2027-01-06T10:32:00Z to 2027-01-06T14:32:00Z (+30 min)",
+  ]
+}
+
+test "two late ships each keep their turn, however long their own wait" {
+  expect moves(small_port(), [late("A", "03:00"), late("C", "12:30")], 60)
+    == [stay("A", "03:00"), stay("B", "07:01"), stay("C", "12:30"), stay("D", "16:31")]
+}
+
+test "a pushed ship waits for the tide, if its limit allows" {
+  var port = small_port()
+  port.tide[16].height = -1
+  port.vessels["C"].drafts = drafts_of([(0, 9.5), (1000, 9.5)])
+  expect moves(port, [late("A", "03:00")], 418)
+    == [stay("A", "03:00"), stay("B", "07:01"), stay("C", "17:00"), stay("D", "21:01")]
+  expect moves(port, [late("A", "03:00")], 417) == [stay("A", "20:01")]
+}
+
+test "a push saves a ship from refusal, unless it takes another beyond the tide data" {
+  port = Scenario { ..small_port(), tide: tide_of([(clock("00:00"), 0), (clock("20:00"), 0)]) }
+  expect moves(port, [late("A", "03:00")], 60)
+    == [stay("A", "03:00"), stay("B", "07:01"), stay("C", "11:02")]
+
+  (until, push) = each(("03:00", 0), ("04:00", 600))
+  expect replan(with_delays(port, [late("A", until)]), make_plan(port), at(clock("01:00")), push)
+    == Plan {
+      bookings: Map.of_pairs([stay("B", "06:01"), stay("C", "10:02"), stay("D", "16:00")]),
+      refused: Map.of_pairs([("A", :no_room)]),
+    }
+}
