@@ -1,8 +1,8 @@
 // The command `berth`, which runs the library on JSON files.
 
 import berths {
-  ArrivalError, Curve, Delay, Plan, Prediction, Scenario, Time, UnsafeAlongside, changes_between,
-  check_plan, first_gap, make_plan, replan, with_delays,
+  ArrivalError, Curve, Delay, Plan, Prediction, PushLimit, Scenario, Time, UnsafeAlongside,
+  changes_between, check_plan, first_gap, make_plan, replan, with_delays,
 }
 import cli
 import io
@@ -22,11 +22,12 @@ type Command =
   | changes(old: cli.File, new: cli.File)  // list the ships that differ between two plans
 
 data Replan {
-  now: Time,  // ships booked until this time have arrived, unless they're late
+  now: Time,            // ships booked until this time have arrived, unless they're late
+  push: PushLimit = 0,  // how far a ship may be put back, so that another keeps its turn
 }
 
 Options is cli.Cli { delays as "--delays FILE", command as "COMMAND" }
-Replan is cli.Cli { now as "--now TIME" }
+Replan is cli.Cli { now as "--now TIME", push as "--push MINUTES" }
 
 type Failure = bad_input(Text) | lost_output(Text)
 
@@ -103,8 +104,8 @@ fn check(scenario: Scenario, plan: Plan) -> u8 {
   needs_attention
 }
 
-fn mend(scenario: Scenario, previous: Plan, now: Time) -> u8 {
-  plan = replan(scenario, previous, now) catch e {
+fn mend(scenario: Scenario, previous: Plan, options: Replan) -> u8 {
+  plan = replan(scenario, previous, options.now, options.push) catch e {
     match e {
       ArrivalError(error) => fail Failure.bad_input("{error}")
       UnsafeAlongside(unsafe) => {
@@ -140,8 +141,8 @@ fn run() -> u8 {
   match options.command {
     :plan(scenario) => plan_afresh(read_scenario(scenario, options.delays))
     :check(scenario, plan) => check(read_scenario(scenario, options.delays), read<Plan>(plan))
-    :replan(scenario, plan, when) =>
-      mend(read_scenario(scenario, options.delays), read<Plan>(plan), when.now)
+    :replan(scenario, plan, how) =>
+      mend(read_scenario(scenario, options.delays), read<Plan>(plan), how)
     :changes(before, after) => {
       if options.delays is not none { fail Failure.bad_input("`changes` doesn't take --delays") }
       print_changes(read<Plan>(before), read<Plan>(after))
