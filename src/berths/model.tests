@@ -43,6 +43,17 @@ pub fn busy_port(edit rng: Rng) -> Scenario {
   }
 }
 
+// The same quay with more time and water, so that its ships form a long queue. Some limit pushing.
+pub fn queueing_port(edit rng: Rng) -> Scenario {
+  var port = busy_port(edit rng)
+  port.tide = tide_of(List.filled_by(10, i => (Minutes(10 * i), Height(Metres(1 + rng.below(4))))))
+  for _, edit vessel in port.vessels {
+    if rng.chance(0.25) { vessel.max_push = rng.below(10) }
+  }
+
+  port
+}
+
 pub fn small_vessel(edit rng: Rng) -> Vessel {
   Vessel { ..random_vessel(edit rng), length: Metres(2 + rng.below(2)), bow_clearance: 0 }
 }

@@ -6,18 +6,19 @@ import ./delays { Arrived, Delay, with_delays }
 import ./model
 import ./plan { Booking, Plan }
 import ./planner { UnsafeAlongside, make_plan, replan }
-import ./samples { at }
+import ./samples { at, booking_of }
 import ./scenario { Scenario }
 import ./search { find_berth }
 import ./space { Footprint }
-import ./units { Minutes }
+import ./units { Minutes, PushLimit }
 
 // One call of `replan` that succeeded. The port is the one that the model's delays leave.
-data Round { port: Scenario, previous: Plan, now: Minutes, plan: Plan }
+data Round { port: Scenario, previous: Plan, now: Minutes, push: PushLimit, plan: Plan }
 
 // Starts from the planner's plan or from a careless one, and replans until a ship is in trouble.
-fn rounds(edit rng: Rng, reports_arrivals: Bool) -> List<Round> {
-  var port = model.busy_port(edit rng), delays = List<Delay>(), now = 0, played = List<Round>()
+fn rounds(edit rng: Rng, reports_arrivals: Bool, pushes: Bool) -> List<Round> {
+  var port = if pushes { model.queueing_port(edit rng) } else { model.busy_port(edit rng) }
+  var delays = List<Delay>(), now = 0, played = List<Round>()
   var previous = if rng.chance(0.5) { make_plan(port) } else { careless_plan(edit rng, port) }
   for round in 0..4 {
     delays += model.random_delays(edit rng, port)
@@ -30,17 +31,16 @@ fn rounds(edit rng: Rng, reports_arrivals: Bool) -> List<Round> {
       delays += random_arrivals(edit rng, model.delayed(port, delays), previous, now)
     }
 
+    push = if pushes { rng.below(30) } else { 0 }
     delayed = model.delayed(port, delays)
     if not model.allows_all(delayed, arrived(delayed, previous, now)) {
-      expect replan(with_delays(port, delays), previous, at(now), push: 0) fails UnsafeAlongside {
-        ..,
-      }
+      expect replan(with_delays(port, delays), previous, at(now), push) fails UnsafeAlongside { .. }
 
       break
     }
 
-    plan = replan(with_delays(port, delays), previous, at(now), push: 0)
-    played.push(Round { port: delayed, previous, now, plan })
+    plan = replan(with_delays(port, delays), previous, at(now), push)
+    played.push(Round { port: delayed, previous, now, push, plan })
     previous = plan
     now += rng.below(8)
   }
@@ -122,20 +122,28 @@ fn Round.standing(self) -> Map<Text, Booking> {
   standing
 }
 
-// The bookings if no standing one is moved, or none if that leaves out a displaced or a new ship.
-fn Round.without_moving(self) -> Map<Text, Booking>? {
+// The bookings if no ship jumps the queue, or none if that leaves out a displaced or a new ship.
+fn Round.without_jumping(self) -> Map<Text, Booking>? {
   var bookings = @standing()
   by_arrival = @previous.bookings.keys().sorted_by(name => @previous.bookings[name].arrival.minute)
   displaced = by_arrival.filter(name => not bookings.has(name))
   added = @port.vessels.keys()
     .filter(name => not @previous.bookings.has(name) and not @previous.refused.has(name))
-  for group in [displaced, added] {
-    for name in group.sorted_by(name => @port.vessels[name].earliest_arrival.minute) {
-      vessel = @port.vessels[name]
-      taken = bookings.map((other, booking) => Footprint(@port.vessels[other], booking))
-      if find_berth(@port, vessel, taken, @now) is some(booking) {
+  if @push > 0 {
+    for name in displaced.sorted_by(name => @port.vessels[name].earliest_arrival.minute) {
+      if @in_turn(name, bookings) is some(tried) {
+        bookings = tried
+      } else if @in_free_room(name, bookings) is some(booking) {
         bookings[name] = booking
-      } else if model.refusal(@port, vessel, bookings, @now) == :no_room {
+      }
+    }
+  }
+
+  for group in [displaced.filter(name => not bookings.has(name)), added] {
+    for name in group.sorted_by(name => @port.vessels[name].earliest_arrival.minute) {
+      if @in_free_room(name, bookings) is some(booking) {
+        bookings[name] = booking
+      } else if model.refusal(@port, @port.vessels[name], bookings, @now) == :no_room {
         return none
       }
     }
@@ -144,16 +152,56 @@ fn Round.without_moving(self) -> Map<Text, Booking>? {
   bookings
 }
 
+fn Round.in_free_room(self, name: Text, bookings: Map<Text, Booking>) -> Booking? {
+  taken = bookings.map((other, booking) => Footprint(@port.vessels[other], booking))
+  find_berth(@port, @port.vessels[name], taken, @now)
+}
+
+fn Round.is_ahead(self, name: Text, other: Text) -> Bool {
+  (was, other_was) = (@previous.bookings[name].arrival, @previous.bookings[other].arrival)
+  first_listed = @previous.bookings.keys().first_where(each => each == name or each == other)
+  arrived(@port, @previous, @now).has(name)
+    or was.minute < other_was.minute
+    or (was == other_was and first_listed != other)
+}
+
+fn Round.ahead_of(self, name: Text, take bookings: Map<Text, Booking>) -> Map<Text, Booking> {
+  bookings.retain((other, _) => @is_ahead(other, name))
+  bookings
+}
+
+// The bookings once a ship has kept its turn, or none if that doesn't stand.
+fn Round.in_turn(self, name: Text, bookings: Map<Text, Booking>) -> Map<Text, Booking>? {
+  (vessel, was) = (@port.vessels[name], @previous.bookings[name])
+  from = max(was.arrival.minute, @now)
+  wanted = booking_of(was.position, from, from + model.work_of(vessel))
+  var tried = copy bookings
+  tried[name] = try model.put_back(@port, vessel, wanted, @ahead_of(name, bookings))
+
+  behind = bookings.keys().filter(other => not @is_ahead(other, name))
+  for other in behind.sorted_by(other => @ahead_of(other, bookings).size) {
+    its_vessel = @port.vessels[other]
+    tried[other] = try model.put_back(@port, its_vessel, bookings[other], @ahead_of(other, tried))
+    wait = tried[other].arrival.minute - @previous.bookings[other].arrival.minute
+    is_too_long = wait > @push or (its_vessel.max_push is some(limit) and wait > limit)
+    if tried[other] != bookings[other] and is_too_long { return none }
+  }
+
+  free = @in_free_room(name, bookings) else return tried
+  added = bookings.map((other, held) => tried[other].arrival.minute - held.arrival.minute).sum()
+  if added < free.arrival.minute - tried[name].arrival.minute { tried } else { none }
+}
+
 fn each_round(seed: u64, check: fn(Round)) {
   var rng = random.new(seed)
-  for day in 0..6 {
-    for round in rounds(edit rng, reports_arrivals: day >= 3) { check(round) }
+  for day in 0..12 {
+    for round in rounds(edit rng, reports_arrivals: day % 6 >= 3, pushes: day >= 6) { check(round) }
   }
 }
 
 test "each plan is safe, leaves the past alone, and refuses only for a true reason" (seed: u64) {
   each_round(seed, round => {
-    Round { port, previous, now, plan } = round
+    Round { port, previous, now, plan, .. } = round
     alongside = arrived(port, previous, now)
     expect model.allows_all(port, plan.bookings)
     expect alongside.all((name, booking) => plan.bookings.get(name) == booking)
@@ -168,12 +216,12 @@ test "each plan is safe, leaves the past alone, and refuses only for a true reas
   })
 }
 
-test "a safe booking is never lost, and only moves if a ship would otherwise be refused" (
+test "a safe booking is never lost, and only moves by a push or if a ship would otherwise be refused" (
   seed: u64,
 ) {
   each_round(seed, round => {
     expect round.standing().all((name, _) => round.plan.bookings.has(name))
-    if round.without_moving() is some(bookings) {
+    if round.without_jumping() is some(bookings) {
       expect bookings.all((name, booking) => round.plan.bookings.get(name) == booking)
     }
   })
@@ -181,8 +229,8 @@ test "a safe booking is never lost, and only moves if a ship would otherwise be 
 
 test "with no further delay, replanning a new plan changes no booking" (seed: u64) {
   each_round(seed, round => {
-    expect replan(round.port, round.plan, at(round.now), push: 0) == round.plan
-    expect replan(round.port, round.plan, at(round.now + 5), push: 0).bookings
+    expect replan(round.port, round.plan, at(round.now), round.push) == round.plan
+    expect replan(round.port, round.plan, at(round.now + 5), round.push).bookings
       == round.plan.bookings
   })
 }
@@ -191,7 +239,7 @@ test "a ship that had a booking never loses it to one that had none" (seed: u64)
   each_round(seed, round => {
     var without_them = copy round.port
     without_them.vessels.retain((name, _) => round.previous.bookings.has(name))
-    for name, _ in replan(without_them, round.previous, at(round.now), push: 0).bookings {
+    for name, _ in replan(without_them, round.previous, at(round.now), round.push).bookings {
       expect round.plan.bookings.has(name)
     }
   })

@@ -146,3 +146,57 @@ test "a push saves a ship from refusal, unless it takes another beyond the tide 
       refused: Map.of_pairs([("A", :no_room)]),
     }
 }
+
+test "a pushed ship keeps a longer stay, and the delayed one stays for its work" {
+  booked = [
+    stay("A", "02:00", 300),
+    stay("B", "07:01", 300),
+    stay("C", "12:02"),
+    stay("D", "18:00"),
+  ]
+  expect moves(small_port(), [late("A", "04:00")], 60, booked: booked)
+    == [stay("A", "04:00"), stay("B", "08:01", 300), stay("C", "13:02")]
+}
+
+test "two pushes in one replan count toward the same limit" {
+  delays = [late("A", "06:30"), late("B", "07:00")]
+  expect moves(small_port(), delays, 270)
+    == [stay("A", "06:30"), stay("B", "10:31"), stay("C", "14:32"), stay("D", "18:33")]
+  expect moves(small_port(), delays, 269)
+    == [stay("A", "06:30"), stay("C", "10:31"), stay("B", "20:01")]
+}
+
+test "nobody is pushed for a new ship, or one that was refused before" {
+  var port = small_port(), previous = make_plan(port)
+  port.vessels["E"] = ship("14:03")
+  if each(false, true) { previous.refused["E"] = :no_room }
+  changes = changes_between(previous, replan(port, previous, at(clock("01:00")), 600))
+  expect changes.map(change => change.after) == [:booked(stay("E", "20:01").1)]
+}
+
+test "a ship that would be refused still jumps the queue, whatever the limits" {
+  var port = small_port()
+  for edit prediction in port.tide[9..] { prediction.height = -1 }
+  port.vessels["A"].drafts = drafts_of([(0, 9.5), (1000, 9.5)])
+  port.vessels["B"].max_push = 0
+  expect moves(port, [late("A", "03:00")], 60) == [stay("A", "03:00"), stay("B", "20:01")]
+}
+
+test "a ship that found no berth gets the room that a later push opens" {
+  var port = small_port()
+  port.tide = tide_of([(clock("00:00"), 0), (clock("21:01") + 240, 0)])
+  port.tide[16].height = -1
+  port.vessels["C"].drafts = drafts_of([(0, 9.5), (1000, 9.5)])
+  others = make_plan(port).bookings.map((name, booking) => (name, booking))
+
+  // E is taken first. Its booking is off the quay, and its work is too long for any gap.
+  port.vessels["E"] = Vessel { ..ship("02:00"), cargo: cargo_of([(0, 0), (330, 1000)]) }
+  expect moves(port, [late("A", "03:00")], 418, booked: others + [stay("E", "02:00", 330, 110)])
+    == [
+      stay("A", "03:00"),
+      stay("B", "07:01"),
+      stay("E", "11:02", 330),
+      stay("C", "17:00"),
+      stay("D", "21:01"),
+    ]
+}
