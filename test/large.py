@@ -111,6 +111,19 @@ def audit(port, delays, plan, afloat):
             assert spare > -1e-9, f"{name} lacks {-spare} m at {at(minute)}"  # Floats aren't exact.
 
 
+def push(name, port, delays, plan, now, afloat):
+    """Replans with a limit that never binds, so that a push can run through the whole plan."""
+    options = ["--delays", "delays", "--now", at(now), "--push", str(YEAR)]
+    pushed = json.loads(run("replan", name, "plan", *options, exit_code=1))
+    audit(port, delays, pushed, afloat)
+    save("pushed", pushed)
+    lines = run("changes", "plan", "pushed", exit_code=1).splitlines()
+    assert [line.split(":")[0] for line in lines] == sorted(
+        ship for ship in port["vessels"]
+        if any(plan[part].get(ship) != pushed[part].get(ship) for part in plan)
+    )
+
+
 def exercise(name, port):
     save(name, port)
     plan = json.loads(run("plan", name, exit_code=1))
@@ -130,6 +143,8 @@ def exercise(name, port):
             for ship in coming[100::10]
         ]
         save("delays", delays)
+        if now > 0:
+            push(name, port, delays, plan, now, afloat)
         mended = run("replan", name, "plan", "--delays", "delays", "--now", at(now), exit_code=1)
         mended = json.loads(mended)
         save("plan", mended)
