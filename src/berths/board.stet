@@ -1,7 +1,8 @@
 // A plan in the making, on which ships are placed and moved.
 
-import ./allowed { is_allowed, is_allowed_alone }
+import ./allowed { is_allowed, is_allowed_alone, is_open }
 import ./checker { problems_alone }
+import ./past { is_fair_push }
 import ./plan { Booking, Plan, Refusal }
 import ./refusals { could_have, is_true_reason, refuses_truly }
 import ./safety
@@ -10,7 +11,7 @@ import ./search { Slot, explain_refusal, find_berth, find_time }
 import ./space { Footprint }
 import ./units { Minutes, PushLimit }
 
-part pushing, proofs/board
+part pushing, proofs/board, proofs/pushing
 
 internal type Board {
   pub readonly now: Minutes,  // No ship is placed before this.

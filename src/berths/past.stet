@@ -5,7 +5,7 @@ import ./allowed { is_allowed_alone }
 import ./plan { Booking, Plan }
 import ./safety { are_apart }
 import ./scenario { Scenario, Vessel }
-import ./units { Time }
+import ./units { PushLimit, Time }
 
 pub spec fn has_arrived(vessel: Vessel, was: Booking, now: Time) -> Bool {
   vessel.arrived is not none or vessel.earliest_arrival.minute <= was.arrival.minute <= now.minute
@@ -140,4 +140,22 @@ pub spec fn is_undisturbed(
         }
       }
     }
+}
+
+// All that pushing may do to the booking that a ship holds: put it back, in the same place and for
+// as long, to within both limits of its arrival in the old plan.
+pub spec fn is_fair_push(
+  vessel: Vessel,
+  was: Booking,
+  push: PushLimit,
+  held: Booking,
+  booking: Booking,
+) -> Bool {
+  wait = booking.arrival.minute - was.arrival.minute
+  booking.position == held.position
+    and booking.arrival.minute > held.arrival.minute
+    and booking.departure.minute - booking.arrival.minute
+      == held.departure.minute - held.arrival.minute
+    and wait <= push
+    and if vessel.max_push is some(limit) { wait <= limit }
 }

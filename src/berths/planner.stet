@@ -160,6 +160,10 @@ fn keep_bookings(edit board: Board, scenario: Scenario, previous: Plan, now: Tim
     if is_undisturbed(scenario, previous, now, name, was) { board.booking(name) == was }
   }
 
+  claim every name: Text {
+    if board.has(name) { previous.bookings.has(name) }
+  }
+
   claim every name in result {
     previous.bookings.get(name) is some(was)
       and not is_undisturbed(scenario, previous, now, name, was)

@@ -12,9 +12,21 @@ internal fn Board.keep_turns(
   queue: [Text],
   push: PushLimit,
 ) {
+  proved require @is_sound(scenario), every name in queue { previous.bookings.has(name) }
+  proved require every name: Text {
+    if @has(name) { previous.bookings.has(name) }
+  }
+
+  claim @is_sound(scenario) and @only_pushes(old self, scenario, previous, push)
+  claim if queue.is_empty() { identical(self, old self) }
+
   // Each ship is ahead of those that follow it here.
   line = previous.bookings.keys().sorted_by(name => previous.bookings[name].arrival.minute)
   for name in queue {
+    invariant @is_sound(scenario) and @is_lined_up(line)
+    invariant @only_pushes(old self, scenario, previous, push)
+    invariant if queue.is_empty() { identical(self, old self) }
+
     if not @has(name) { @keep_turn(scenario, previous, line, name, push) }
   }
 }
@@ -27,12 +39,36 @@ fn Board.keep_turn(
   name: Text,
   push: PushLimit,
 ) {
+  proved require @is_sound(scenario), @is_lined_up(line), line.has(name), not @has(name)
+  claim @is_sound(scenario) and @is_lined_up(line)
+  claim @only_pushes(old self, scenario, previous, push)
+
   vessel = scenario.vessels[name]
   in_free_room = find_berth(scenario, vessel, @taken(), @now)
   if @try_turn(scenario, previous, line, name, push, in_free_room) is some(moves) {
-    for moved, ship in moves { @placed[moved] = ship }
+    @move_all(scenario, moves)
   } else if in_free_room is some(booking) {
     @placed[name] = Placed(vessel, booking)
+  }
+}
+
+fn Board.move_all(edit self, scenario: Scenario, moves: Map<Text, Placed>) {
+  proved require @is_sound(scenario), @allows_alone(scenario, moves), @is_clear_after(moves, [])
+  claim every name: Text { @ship(name) == (moves.get(name) else (old self).ship(name)) }
+  claim @is_sound(scenario)
+
+  for name, ship in moves {
+    invariant @now == old @now and identical(@fixed, old @fixed)
+    invariant every each: Text {
+      @ship(each)
+        == if moves.has(each) and not _rest.has(each) {
+          moves.get(each)
+        } else {
+          (old self).ship(each)
+        }
+    }
+
+    @placed[name] = ship
   }
 }
 
@@ -46,6 +82,13 @@ fn Board.try_turn(
   push: PushLimit,
   in_free_room: Booking?,
 ) -> Map<Text, Placed>? {
+  proved require @is_sound(scenario), @is_lined_up(line), not @has(name)
+  claim if result is some(moves) {
+    @allows_alone(scenario, moves) and @is_clear_after(moves, [])
+  }
+
+  claim if result is some(moves) { @pushes_for(scenario, previous, push, name, moves) }
+
   turn = line.find(name) else panic("it had a booking")
   var ahead = @footprints_of(line[..turn])
   vessel = scenario.vessels[name]
@@ -59,7 +102,17 @@ fn Board.try_turn(
 
   var moves = Map.of_pairs([(name, Placed(vessel, booking))]), added_minutes = 0
   ahead.push(moves[name].footprint)
-  for other in line[turn + 1..] {
+  for at in turn + 1..line.size {
+    invariant @allows_alone(scenario, moves) and @is_clear_after(moves, line[at..])
+    invariant @pushes_for(scenario, previous, push, name, moves)
+    invariant every each, _ in moves { not line[at..].has(each) }
+    invariant every each: Text {
+      if (moves.get(each) else @ship(each)) is some(there) {
+        ahead.has(there.footprint) or (@placed.has(each) and line[at..].has(each))
+      }
+    }
+
+    other = line[at]
     var ship = @placed.get(other) else continue
 
     // It was clear of every ship before, so it can only clash with one that has moved.
@@ -82,6 +135,12 @@ fn Board.try_turn(
 
 // The room that's taken by the ships that have arrived, and by any of these that hold a berth.
 fn Board.footprints_of(self, names: [Text]) -> List<Footprint> {
+  claim every name: Text {
+    if @ship(name) is some(ship) and (@fixed.has(name) or names.has(name)) {
+      result.has(ship.footprint)
+    }
+  }
+
   @fixed.map((_, ship) => ship.footprint) + names.filter_map(name => @placed.get(name)?.footprint)
 }
 
@@ -94,6 +153,11 @@ fn pushed(
   ahead: [Footprint],
   push: PushLimit,
 ) -> Booking? {
+  proved require vessel.arrived is none
+  claim if result is some(later) {
+    is_fair_push(vessel, was, push, held, later) and is_open(scenario, vessel, ahead, 0, later)
+  }
+
   limit = min(push, vessel.max_push else push)
   find_time(scenario, vessel, ahead, Slot {
     position: held.position,

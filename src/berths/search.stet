@@ -1,6 +1,6 @@
 // Finds a berth for one ship, among others that stay where they are.
 
-import ./allowed { clears_work, is_open }
+import ./allowed { clears, clears_work, is_open }
 import ./curve
 import ./plan { Booking, Refusal }
 import ./refusals { could_have, is_true_reason }
@@ -164,7 +164,16 @@ pub fn find_time(scenario: Scenario, vessel: Vessel, taken: [Footprint], slot: S
   in_the_way = taken
     .filter(ship => ship.departure >= earliest and ship.from < to and from < ship.to)
     .sorted_by(ship => ship.arrival)
-  for ship in in_the_way {
+  for done, ship in in_the_way {
+    invariant earliest <= arrival <= latest
+    invariant clears(scenario, vessel, arrival, depth, arrival, arrival + stay)
+    invariant every passed in in_the_way[..done] { passed.departure < arrival }
+    invariant every booking: Booking {
+      if slot.holds(booking) and is_open(scenario, vessel, taken, 0, booking) {
+        arrival <= booking.arrival.minute
+      }
+    }
+
     if ship.arrival > arrival + stay { break }
     if ship.departure < arrival { continue }
     if ship.departure >= latest { return none }
