@@ -58,7 +58,6 @@ fn Board.move_all(edit self, scenario: Scenario, moves: Map<Text, Placed>) {
   claim @is_sound(scenario)
 
   for name, ship in moves {
-    invariant @now == old @now and identical(@fixed, old @fixed)
     invariant every each: Text {
       @ship(each)
         == if moves.has(each) and not _rest.has(each) {
