@@ -1,22 +1,24 @@
 # Tidal berth planner
 
 A library that gives ships a place and a time along one long quay, keeping them apart and afloat as
-the tide moves and their cargo changes. It also checks handmade plans, and replans around delays.
-The command `berth` runs it on JSON files.
+the tide moves and their cargo changes. It also checks handmade plans, replans around delays, and
+lists what changed. The command `berth` runs it on JSON files.
 
 ## The command
 
     stet build -o tmp/berth
     tmp/berth plan examples/scenario.json > tmp/plan.json
     tmp/berth check examples/scenario.json examples/handmade.json
-    tmp/berth replan examples/scenario.json tmp/plan.json --delays examples/delays.json --now 2027-01-06T06:00:00Z
+    tmp/berth replan examples/scenario.json tmp/plan.json --delays examples/delays.json --now 2027-01-06T06:00:00Z > tmp/new.json
+    tmp/berth changes tmp/plan.json tmp/new.json
 
-All three exit with 1 here, since one ship is too deep for this port and the handmade plan has faults.
+All four exit with 1 here, since one ship is too deep for this port, the handmade plan has faults and
+the two plans differ.
 
 | Exit code | Meaning |
 |-|-|
-| 0 | Every ship has a berth, or the checked plan is safe |
-| 1 | A plan was printed but a ship was refused, or the checked plan has problems |
+| 0 | Every ship has a berth, the checked plan is safe, or there are no changes |
+| 1 | A plan was printed but a ship was refused, the checked plan has problems, or there are changes |
 | 2 | A file or an option is wrong, or `plan` was given a ship that has tied up |
 | 3 | Output was lost |
 | 4 | A ship that has already arrived isn't safe, so `replan` printed no plan |
@@ -35,7 +37,7 @@ to a million. Times are whole minutes with a zone, as in `2027-01-06T08:30:00Z`.
 - `vessels`, by name. Each has a `length`, a `stern_clearance`, a `bow_clearance` and an
   `earliest_arrival`. Its `cargo` is the weight aboard at some minutes after it arrives, from minute 0
   until the work is done, and `drafts` is its table from weight to draft. Both are joined by straight
-  lines too.
+  lines too. It may have a `max_push`, which is described below.
 
 **A plan** has `bookings` by name, each with an `arrival`, a `departure` and the `position` of the
 stern. The bow points to the quay's higher marks. `refused` gives each other ship's reason:
@@ -57,13 +59,49 @@ It outranks the ship's earliest arrival and every `late` for it. Stoppages count
 - Two different times for one ship are bad input. In a replan, so is a time after `now`, or a ship
   with no booking. The same entry twice is harmless.
 
+## Pushing
+A ship that loses its booking in a replan takes the first free room, which may be a day later. With
+`--push MINUTES`, the ships behind it may be put back that far, so that it can keep its turn. If a
+vessel has a `max_push`, the smaller limit applies. Both are whole minutes, 0 or more. With no
+`--push`, or 0, nobody is pushed.
+
+**Pushes can add up over several replans,** since the limits count from each ship's arrival in the plan
+that's passed in. Three replans with `--push 60` can put a ship back by three hours.
+
+One ship is *ahead* of another if it has arrived, or if the old plan has it arriving sooner, or at the
+same minute and listed first. Ships that lost their bookings are taken in the order that they can
+arrive, and each tries to keep its turn:
+1. It takes its booked position for as long as its work, at the first safe minute that's clear of the
+   ships ahead. That's never before its old arrival, its earliest arrival or `now`. This wait has no
+   limit.
+2. From first to last, each ship behind it that now clashes with one ahead is pushed. It keeps its
+   position and its length of stay, and takes the first later minute that's safe and clear of those
+   ahead, which may mean waiting for the tide.
+3. This stands only if each pushed ship is within its limit, and it's worth it: either the ship has no
+   berth in free room, or the pushes add fewer minutes in all than it gains over that berth.
+4. Otherwise nobody is pushed for it, and it's placed as it would be with no `--push`.
+
+Nobody is pushed for a new ship, or one that was refused before. A ship that would still be refused
+may then jump the queue, and the limits don't bind the ships that are moved for that.
+
+## Changes
+`berth changes OLD NEW` prints a line for each ship that differs between two plans, in order of name by
+character code, or else `No changes.`
+
+    B: 10.000 m, 2027-01-06T06:01:00Z to 2027-01-06T10:01:00Z -> 10.000 m, 2027-01-06T06:31:00Z to 2027-01-06T10:31:00Z (+30 min)
+    E: absent -> refused (too_long)
+
+A plan that both books and refuses a ship is bad input, and so is `--delays`.
+
 ## The library
 berths.stet lists what it offers. It does no input or output. In your own project, run
 `stet add DIR port/berths`, where DIR is this folder, and then:
 
 ```stet
 import json
-import port/berths { Late, Scenario, Time, check_plan, make_plan, replan, with_delays }
+import port/berths {
+  Late, Scenario, Time, changes_between, check_plan, make_plan, replan, with_delays,
+}
 
 const port_file: Str = embed "scenario.json"
 
@@ -78,18 +116,24 @@ fn main() {
   for name, booking in replan(delayed, plan, noon).bookings {
     Console.print("{name} lies at {booking.position} m from {booking.arrival}")
   }
+
+  for change in changes_between(plan, replan(delayed, plan, noon, push: 30)) {
+    if change.minutes_later() is some(minutes) { Console.print("{change.vessel}: {minutes} min") }
+  }
 }
 ```
 
 A `Scenario` can't hold a tide with a gap: reading one fails, `Tide.of` returns none, and building one
 without asking panics. `first_gap` says where it is. `with_delays` records an `:arrived` delay in the
 vessel's `arrived`. `make_plan` then fails with an `ArrivalError`, as `replan` does if the time is
-after `now` or the ship has no booking.
+after `now` or the ship has no booking. Each `Change` has the `vessel`, and its `Outcome` `before` and
+`after`: `:booked(booking)`, `:refused(reason)` or `:absent`.
 
 Ships are served in the order that they can arrive. Each gets its earliest safe minute, in the
 shallowest of the spots tried that will do. One that would be refused jumps the queue if all the ships in its way can
 go elsewhere. That's a good plan, but not always the one that fits the most ships. A year of six-minute
-tides and 4,000 ships takes about 3 seconds.
+tides and 4,000 ships takes about 3 seconds. Replanning 400 delays there with a very large `--push`
+takes about 7.
 
 ## How sure it is
 The proofs are of the library, for any scenario and for calls that return. Each names its
@@ -129,9 +173,9 @@ by less than a minute's change may be safe, and not allowed.
 - Delays change nothing but a ship's earliest and reported arrivals, its schedule and, after a
   stoppage, its drafts.
 
-**Proved of a replan** (past.stet). The ships that have arrived are those reported `arrived`. For the
-rest it has to take the old plan's word: those booked until `now`, unless the scenario says that they
-couldn't come by then.
+**Proved of a replan,** with any limit on pushing (past.stet). The ships that have arrived are those
+reported `arrived`. For the rest it has to take the old plan's word: those booked until `now`, unless
+the scenario says that they couldn't come by then.
 - Each of those keeps its booked place, from its reported arrival or else its booked one. It stays for
   its booked length, or for its work if that's longer. No other ship is sent into it, and no other is
   booked in the past.
@@ -142,16 +186,29 @@ couldn't come by then.
   that's reported `arrived` counts whenever it was booked for.
 - If all the old bookings are still allowed and no ship is new, none of them changes.
 
+**Proved of pushing** (past.stet), for each ship's try and for all of a replan's tries together. It
+doesn't cover the jumping of the queue that follows.
+- Each ship that held a berth still does, at the same position and for as long. If its time changes,
+  it's later, and within both limits of its arrival in the old plan.
+- The search for a time at one position finds the first allowed minute, if there's any.
+
+**Proved of changes** (changes.stet):
+- They name each ship whose booking or refusal differs and no other, once each and in order of name,
+  with what each plan says of it.
+- Comparing fails just if a plan both books and refuses a ship.
+
 **Only tested.**
 - On random ports, most of them replanned several times over: which of two clashing bookings stands,
-  that a safe one is moved only for a ship that would otherwise be refused, and that a ship with a
-  booking never loses it to one that had none.
+  that a safe one is moved only by a push or for a ship that would otherwise be refused, and that a
+  ship with a booking never loses it to one that had none.
+- On those ports, against a plain model of pushing: which ships are ahead, where and when the delayed
+  one goes, who is pushed and how far, whether it's worth it, and that a limit of 0 pushes nobody.
 - Against a plain model: that a stoppage adds no more time, weight or draft than it has to, and that
   weights, times and heights go into the straight lines in the right units.
 - By examples: the order in which ships are served, jumping the queue, preferring shallow water,
   which problems the checker names, and which delays are refused.
-- Reading and writing the files, the options, the wording of reasons, which gap in the tide data is
-  named, and the exit codes.
+- Reading and writing the files, the options, the wording of reasons and changes, which gap in the
+  tide data is named, and the exit codes.
   test/large.py also audits the built program's plans for thousands of ships from the files alone.
 - That another project can add the library and run the example above.
 - That calls end, and don't panic. Speed is measured by test/large.py, which sets no limit on it.

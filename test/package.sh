@@ -18,4 +18,5 @@ Bittern lies at 10.000 m from 2027-01-06T01:00:00Z
 Aurora lies at 160.000 m from 2027-01-06T02:46:00Z
 Corvus lies at 160.000 m from 2027-01-06T11:47:00Z
 Dunlin lies at 355.000 m from 2027-01-06T12:00:00Z
+Dunlin: 13 min
 END
