@@ -307,6 +307,7 @@ test "no scenario, plan or delay makes the planner panic" (
   tied_up: Minutes,
   stoppage: Stoppage,
   now: Time,
+  push: PushLimit,
 ) {
   var port = with_more_tide(drawn, more_tide)
 
@@ -321,6 +322,6 @@ test "no scenario, plan or delay makes the planner panic" (
   }
 
   delayed = with_delays(port, delays) catch _ { return }
-  plan = replan(delayed, previous, now, push: 0) catch _ { return }
+  plan = replan(delayed, previous, now, each(0, push)) catch _ { return }
   expect check_plan(delayed, plan) == []
 }
