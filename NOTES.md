@@ -1,12 +1,12 @@
 # Notes
 
 ## Open questions about the spec
-- **How long does a delayed ship stay when it keeps its turn?** As long as its work, like any ship
-  that lost its booking, even if a handmade booking was longer. The alternative is to keep the booked
-  length, as a pushed ship does, which would push the others further.
-- **May a push take the room that another ship would have had?** It may, if that ship holds no berth
-  at the time: it's new, or it lost its booking too and is taken later. That ship can then wait longer
-  than with no `--push`, or be refused. The alternative is to count its loss against the push.
+- **What if a ship can't have its usual position at any time?** It may be off the quay, too shallow, or
+  taken until the tide data ends. The ticket says that the planner always chooses it, but rule 5
+  forbids refusing a ship that has a safe berth left. So the ship is then placed as if it had no usual
+  position, and nothing is printed about that. The alternative is to change rule 5, and refuse it.
+- **May a ship jump the queue to get its usual position?** Not if there's free room for it elsewhere,
+  since the position reserves nothing. The alternative is to move the others first, if they all can.
 
 ## Rules that must always hold
 1. Two ships that are there at the same time never overlap, clearances included.
@@ -26,6 +26,8 @@
    its berth.
 10. With any `--push`, a plan that nothing has disturbed comes back unchanged.
 11. `changes` names every ship whose booking or refusal differs, and no other.
+12. A ship is never sent away from its usual position just so that it can come sooner.
+13. A usual position changes no answer of `check`.
 
 ## Other rules
 - The clearances that face each other add up, and all clearances stay within the quay.
@@ -64,6 +66,15 @@
   keeps its new position, and its own wait counts toward its limit.
 - A ship that finds no berth in its turn gets any room that later pushes open, before it jumps the
   queue.
+- A delayed ship that keeps its turn stays for as long as its work, even if a handmade booking was
+  longer.
+- A push may take room that a ship with no berth would have had.
+- A ship that finds no time at its usual position has no berth "in free room" when a push is weighed,
+  even if there's room elsewhere. It takes that room only if it can't keep its turn.
+- A ship that jumps the queue has one try. That's at its usual position, if it could lie there with only
+  the ships that have arrived in its way. One that's moved aside for it goes to its own usual position
+  if any time is left there, and otherwise elsewhere.
+- A ship that was placed elsewhere isn't brought back if a later move frees its usual position.
 - `changes` replaces control characters in a name, as `check` does, so each ship takes one line.
 - Stoppages apply in order, each to the schedule that the earlier ones left. The weight during one is
   rounded up to a kilogram. If that changes it, and the ship's draft table falls anywhere as the
