@@ -414,6 +414,34 @@ test "a limit on pushing has to be whole minutes, 0 or more" with scenarios {
   })
 }
 
+fn give_bittern(usual_position: Str) {
+  field = `"usual_position": ` + usual_position
+  write_file("port", port_file.replace(`"Bittern": {`, `"Bittern": {` + field + ","))
+}
+
+test "a usual position is written like a booking's, and changes no check" with scenarios {
+  with_first_plan(() => {
+    checked = run_command("check port handmade")
+    give_bittern(each("10.001", `"10.001"`))
+    expect stays(run_command("plan port")).has("Bittern 10.001 06T01:00 06T08:00")
+    expect run_command("check port plan").exit_code == 0
+    expect run_command("check port handmade") == checked
+  })
+}
+
+test "a usual position of null is none, and any other value is bad input" with scenarios {
+  with_tool(() => {
+    planned = run_command("plan port")
+    give_bittern("null")
+    expect run_command("plan port") == planned
+
+    give_bittern(each("-1", "10.0001", `"north"`, "1000000.001", "true"))
+    refused = run_command("plan port")
+    expect refused.exit_code == 2 and refused.stdout == ""
+    expect refused.stderr.starts_with("berth: port: vessels.Bittern.usual_position")
+  })
+}
+
 test "any plan reads back as it was printed" (plan: Plan) {
   expect json.decode_strict<Plan>(json.pretty(json.encode(plan))) == plan
 }

@@ -52,6 +52,7 @@ pub data Vessel {
   earliest_arrival: Time,
   cargo: Schedule,
   drafts: Curve<DraftRow>,
+  usual_position: Distance? = none,  // The mark for its stern that it would rather wait for.
   max_push: PushLimit? = none,  // It applies if it's less than the replan's own limit.
   arrived: Time? = none,  // When a delay says that it tied up. That outranks its earliest arrival.
 }

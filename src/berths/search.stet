@@ -11,7 +11,8 @@ import ./water { first_afloat_arrival, first_shortfall, knows_draft }
 
 part proofs/search
 
-// Returns the earliest allowed booking from `now` on, if there's any.
+// Returns the earliest allowed booking from `now` on at the ship's usual position. Failing that,
+// it's the earliest anywhere, since a ship mustn't be refused while there's a safe berth for it.
 pub fn find_berth(
   scenario: Scenario,
   vessel: Vessel,
@@ -19,6 +20,55 @@ pub fn find_berth(
   now: Minutes,
 ) -> Booking? {
   proved require vessel.arrived is none  // A ship that has tied up is never given a fresh berth.
+  claim if result is some(found) { is_open(scenario, vessel, taken, now, found) }
+
+  // A ship never waits but for its usual position, and never goes without a berth because of it.
+  claim every booking: Booking {
+    if is_open(scenario, vessel, taken, now, booking) {
+      result is some(found)
+        and (found.arrival.minute <= booking.arrival.minute
+          or vessel.usual_position == found.position)
+    }
+  }
+
+  // It's never sent elsewhere if it could lie there, however late.
+  claim every booking: Booking {
+    if vessel.usual_position == booking.position
+        and is_open(scenario, vessel, taken, now, booking) {
+      result is some(found)
+        and found.position == booking.position
+        and found.arrival.minute <= booking.arrival.minute
+    }
+  }
+
+  find_usual_berth(scenario, vessel, taken, now)
+    else find_earliest_berth(scenario, vessel, taken, now)
+}
+
+fn find_usual_berth(
+  scenario: Scenario,
+  vessel: Vessel,
+  taken: [Footprint],
+  now: Minutes,
+) -> Booking? {
+  proved require vessel.arrived is none
+
+  find_time(scenario, vessel, taken, Slot {
+    position: try vessel.usual_position,
+    stay: vessel.work_minutes(),
+    earliest: now,
+    latest: scenario.tide_end().minute,
+  })
+}
+
+// Returns the earliest allowed booking from `now` on, if there's any.
+fn find_earliest_berth(
+  scenario: Scenario,
+  vessel: Vessel,
+  taken: [Footprint],
+  now: Minutes,
+) -> Booking? {
+  proved require vessel.arrived is none
   claim if result is some(found) { is_open(scenario, vessel, taken, now, found) }
   claim every booking: Booking {
     if is_open(scenario, vessel, taken, now, booking) {

@@ -9,11 +9,11 @@ import ./scenario { Scenario, Vessel }
 import ./units { Distance, Minutes, PushLimit, Time }
 
 // A time on 6 January 2027.
-fn clock(time: Str) -> Minutes {
+pub fn clock(time: Str) -> Minutes {
   Time.read("2027-01-06T{time}:00Z")?.minute else panic("that's a time")
 }
 
-fn ship(earliest: Str) -> Vessel {
+pub fn ship(earliest: Str) -> Vessel {
   Vessel {
     length: 80,
     stern_clearance: 10,
@@ -25,7 +25,7 @@ fn ship(earliest: Str) -> Vessel {
 }
 
 // One ship fits at a time.
-fn small_port() -> Scenario {
+pub fn small_port() -> Scenario {
   Scenario {
     ..calm_port([
       ("A", ship("02:00")),
@@ -38,14 +38,19 @@ fn small_port() -> Scenario {
   }
 }
 
-fn stay(name: Text, from: Str, minutes: Minutes = 240, position: Distance = 10) -> (Text, Booking) {
+pub fn stay(
+  name: Text,
+  from: Str,
+  minutes: Minutes = 240,
+  position: Distance = 10,
+) -> (Text, Booking) {
   (name, booking_of(position, clock(from), clock(from) + minutes))
 }
 
-fn late(vessel: Text, until: Str) -> Delay { :late(Late { vessel, until: at(clock(until)) }) }
+pub fn late(vessel: Text, until: Str) -> Delay { :late(Late { vessel, until: at(clock(until)) }) }
 
 // Replans the port's own plan unless it's given another, and returns the bookings that changed.
-fn moves(
+pub fn moves(
   port: Scenario,
   delays: [Delay],
   push: PushLimit,
