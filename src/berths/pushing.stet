@@ -45,7 +45,11 @@ fn Board.keep_turn(
 
   vessel = scenario.vessels[name]
   in_free_room = find_berth(scenario, vessel, @taken(), @now)
-  if @try_turn(scenario, previous, line, name, push, in_free_room) is some(moves) {
+
+  // Room away from its usual position is a last resort, so the turn isn't weighed against that.
+  is_elsewhere = vessel.usual_position is some(usual) and in_free_room?.position != usual
+  to_beat = if is_elsewhere { none } else { in_free_room }
+  if @try_turn(scenario, previous, line, name, push, to_beat) is some(moves) {
     @move_all(scenario, moves)
   } else if in_free_room is some(booking) {
     @placed[name] = Placed(vessel, booking)

@@ -115,3 +115,9 @@ test "a ship that jumps the queue takes its usual position, as does the one that
     stay("B", "06:01", position: 110),
   ])
 }
+
+test "a ship whose usual position has no free room keeps its turn, before it goes elsewhere" {
+  port = closing_at("12:00", port_with([("A", 10), ("B", 10)], ["A", "B"]))
+  expect moves(port, [late("A", "03:00")], 60) == [stay("A", "03:00"), stay("B", "07:01")]
+  expect moves(port, [late("A", "03:00")], each(0, 59)) == [stay("A", "03:00", position: 110)]
+}
