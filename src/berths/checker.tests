@@ -98,3 +98,12 @@ test "the checker accepts just the bookings that the model does" (seed: u64) {
     }
   }
 }
+
+test "usual positions change no finding" (seed: u64) {
+  var rng = random.new(seed)
+  var port = model.random_port(edit rng), plan = Plan { bookings: Map() }
+  for name, _ in port.vessels { plan.bookings[name] = model.random_booking(edit rng) }
+  findings = check_plan(port, plan)
+  model.give_usual_positions(edit rng, edit port)
+  expect check_plan(port, plan) == findings
+}

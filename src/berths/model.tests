@@ -54,6 +54,13 @@ pub fn queueing_port(edit rng: Rng) -> Scenario {
   port
 }
 
+// Some of these positions are too shallow, and some are off the quay.
+pub fn give_usual_positions(edit rng: Rng, edit port: Scenario) {
+  for _, edit vessel in port.vessels {
+    if rng.chance(0.5) { vessel.usual_position = Metres(rng.below(5)) }
+  }
+}
+
 pub fn small_vessel(edit rng: Rng) -> Vessel {
   Vessel { ..random_vessel(edit rng), length: Metres(2 + rng.below(2)), bow_clearance: 0 }
 }
@@ -286,6 +293,16 @@ pub fn put_back(
   }
 
   none
+}
+
+// The first minute that's safe and free at the ship's usual position.
+pub fn usual_berth(
+  port: Scenario,
+  vessel: Vessel,
+  others: Map<Text, Booking>,
+  now: Int,
+) -> Booking? {
+  put_back(port, vessel, booking_of(try vessel.usual_position, now, now + work_of(vessel)), others)
 }
 
 // Returns the first reason that applies, or none if there's a berth for the ship.

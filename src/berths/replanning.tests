@@ -7,7 +7,7 @@ import ./model
 import ./plan { Booking, Plan }
 import ./planner { UnsafeAlongside, make_plan, replan }
 import ./samples { at, booking_of }
-import ./scenario { Scenario }
+import ./scenario { Scenario, Vessel }
 import ./search { find_berth }
 import ./space { Footprint }
 import ./units { Minutes, PushLimit }
@@ -16,8 +16,14 @@ import ./units { Minutes, PushLimit }
 data Round { port: Scenario, previous: Plan, now: Minutes, push: PushLimit, plan: Plan }
 
 // Starts from the planner's plan or from a careless one, and replans until a ship is in trouble.
-fn rounds(edit rng: Rng, reports_arrivals: Bool, pushes: Bool) -> List<Round> {
+fn rounds(
+  edit rng: Rng,
+  reports_arrivals: Bool,
+  pushes: Bool,
+  has_regulars: Bool = false,
+) -> List<Round> {
   var port = if pushes { model.queueing_port(edit rng) } else { model.busy_port(edit rng) }
+  if has_regulars { model.give_usual_positions(edit rng, edit port) }
   var delays = List<Delay>(), now = 0, played = List<Round>()
   var previous = if rng.chance(0.5) { make_plan(port) } else { careless_plan(edit rng, port) }
   for round in 0..4 {
@@ -27,6 +33,7 @@ fn rounds(edit rng: Rng, reports_arrivals: Bool, pushes: Bool) -> List<Round> {
       port.vessels["new {round}.{i}"] = model.small_vessel(edit rng)
     }
 
+    if has_regulars and rng.chance(0.3) { model.give_usual_positions(edit rng, edit port) }
     if reports_arrivals {
       delays += random_arrivals(edit rng, model.delayed(port, delays), previous, now)
     }
@@ -154,7 +161,9 @@ fn Round.without_jumping(self) -> Map<Text, Booking>? {
 
 fn Round.in_free_room(self, name: Text, bookings: Map<Text, Booking>) -> Booking? {
   taken = bookings.map((other, booking) => Footprint(@port.vessels[other], booking))
-  find_berth(@port, @port.vessels[name], taken, @now)
+  vessel = @port.vessels[name]
+  model.usual_berth(@port, vessel, bookings, @now)
+    else find_berth(@port, Vessel { ..vessel, usual_position: none }, taken, @now)
 }
 
 fn Round.is_ahead(self, name: Text, other: Text) -> Bool {
@@ -187,6 +196,11 @@ fn Round.in_turn(self, name: Text, bookings: Map<Text, Booking>) -> Map<Text, Bo
     if tried[other] != bookings[other] and is_too_long { return none }
   }
 
+  if vessel.usual_position is not none
+      and model.usual_berth(@port, vessel, bookings, @now) is none {
+    return tried
+  }
+
   free = @in_free_room(name, bookings) else return tried
   added = bookings.map((other, held) => tried[other].arrival.minute - held.arrival.minute).sum()
   if added < free.arrival.minute - tried[name].arrival.minute { tried } else { none }
@@ -196,6 +210,11 @@ fn each_round(seed: u64, check: fn(Round)) {
   var rng = random.new(seed)
   for day in 0..12 {
     for round in rounds(edit rng, reports_arrivals: day % 6 >= 3, pushes: day >= 6) { check(round) }
+  }
+
+  for day in 0..6 {
+    played = rounds(edit rng, reports_arrivals: day % 2 == 1, pushes: day >= 2, has_regulars: true)
+    for round in played { check(round) }
   }
 }
 

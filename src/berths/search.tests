@@ -63,6 +63,22 @@ test "the search finds a safe berth as early as the model does, or neither finds
   }
 }
 
+test "a ship gets its usual position when the model does, or else is placed like any other" (
+  seed: u64,
+) {
+  var rng = random.new(seed), others = Map<Text, Booking>()
+  var port = if rng.chance(0.5) { model.random_port(edit rng) } else { model.busy_port(edit rng) }
+  model.give_usual_positions(edit rng, edit port)
+  for name, vessel in port.vessels {
+    now = rng.below(25)
+    taken = others.map((other, booking) => Footprint(port.vessels[other], booking))
+    found = find_berth(port, vessel, taken, now)
+    anywhere = find_berth(port, Vessel { ..vessel, usual_position: none }, taken, now)
+    expect found == (model.usual_berth(port, vessel, others, now) else anywhere)
+    if found is some(booking) { others[name] = booking }
+  }
+}
+
 test "a reason that wouldn't hold for an earlier arrival says so" (seed: u64) {
   var rng = random.new(seed), others = Map<Text, Booking>()
   port = model.busy_port(edit rng)
