@@ -43,6 +43,14 @@ def scenario(ships, tide_minutes, arrival_minutes):
     }
 
 
+def with_regulars(port):
+    """Gives each ship a usual position. Some are too shallow for it, or run off the quay."""
+    rng = random.Random(2)
+    for ship in port["vessels"].values():
+        ship["usual_position"] = rng.randrange(6000) / 2
+    return port
+
+
 def save(name, value):
     with open(name, "w") as file:
         file.write(json.dumps(value))
@@ -167,3 +175,4 @@ def exercise(name, port):
 exercise("steady", scenario(4000, YEAR, YEAR))
 exercise("queue", scenario(1000, YEAR, 1))
 exercise("overbooked", scenario(1000, YEAR // 12, YEAR // 12))
+exercise("regulars", with_regulars(scenario(1000, YEAR // 4, YEAR // 4)))
