@@ -37,7 +37,7 @@ to a million. Times are whole minutes with a zone, as in `2027-01-06T08:30:00Z`.
 - `vessels`, by name. Each has a `length`, a `stern_clearance`, a `bow_clearance` and an
   `earliest_arrival`. Its `cargo` is the weight aboard at some minutes after it arrives, from minute 0
   until the work is done, and `drafts` is its table from weight to draft. Both are joined by straight
-  lines too. It may have a `max_push`, which is described below.
+  lines too. It may have a `usual_position` and a `max_push`, which are described below.
 
 **A plan** has `bookings` by name, each with an `arrival`, a `departure` and the `position` of the
 stern. The bow points to the quay's higher marks. `refused` gives each other ship's reason:
@@ -59,6 +59,19 @@ It outranks the ship's earliest arrival and every `late` for it. Stoppages count
 - Two different times for one ship are bad input. In a replan, so is a time after `now`, or a ship
   with no booking. The same entry twice is harmless.
 
+## Usual positions
+A vessel's `usual_position` is a mark for its stern, written like a booking's `position`, or `null` for
+none. Wherever `plan` or `replan` chooses a position for that ship, it comes at the first minute that's
+safe and free there, even if it could come sooner elsewhere.
+
+**If there's no such minute, it's placed like any other ship,** since a ship is never refused while
+there's a safe berth for it. That happens if the position is off the quay, or is too shallow or taken
+until the tide data ends. Nothing is printed about it, so look at the plan if you're unsure of a mark.
+
+It reserves nothing, and doesn't change the order in which ships are served. A booking elsewhere is no
+fault, so `check` passes it and a replan keeps it. A ship that keeps its turn or is pushed does so at
+its booked position.
+
 ## Pushing
 A ship that loses its booking in a replan takes the first free room, which may be a day later. With
 `--push MINUTES`, the ships behind it may be put back that far, so that it can keep its turn. If a
@@ -67,6 +80,9 @@ vessel has a `max_push`, the smaller limit applies. Both are whole minutes, 0 or
 
 **Pushes can add up over several replans,** since the limits count from each ship's arrival in the plan
 that's passed in. Three replans with `--push 60` can put a ship back by three hours.
+
+**A push may take room that a ship with no berth would have had,** such as a new one, or a delayed one
+that's taken later. That ship can then wait longer than with no `--push`, or be refused.
 
 One ship is *ahead* of another if it has arrived, or if the old plan has it arriving sooner, or at the
 same minute and listed first. Ships that lost their bookings are taken in the order that they can
@@ -78,7 +94,8 @@ arrive, and each tries to keep its turn:
    position and its length of stay, and takes the first later minute that's safe and clear of those
    ahead, which may mean waiting for the tide.
 3. This stands only if each pushed ship is within its limit, and it's worth it: either the ship has no
-   berth in free room, or the pushes add fewer minutes in all than it gains over that berth.
+   berth in free room, or the pushes add fewer minutes in all than it gains over that berth. If it
+   has a usual position, only free room there counts.
 4. Otherwise nobody is pushed for it, and it's placed as it would be with no `--push`.
 
 Nobody is pushed for a new ship, or one that was refused before. A ship that would still be refused
@@ -129,11 +146,14 @@ vessel's `arrived`. `make_plan` then fails with an `ArrivalError`, as `replan` d
 after `now` or the ship has no booking. Each `Change` has the `vessel`, and its `Outcome` `before` and
 `after`: `:booked(booking)`, `:refused(reason)` or `:absent`.
 
-Ships are served in the order that they can arrive. Each gets its earliest safe minute, in the
-shallowest of the spots tried that will do. One that would be refused jumps the queue if all the ships in its way can
-go elsewhere. That's a good plan, but not always the one that fits the most ships. A year of six-minute
-tides and 4,000 ships takes about 3 seconds. Replanning 400 delays there with a very large `--push`
-takes about 7.
+Ships are served in the order that they can arrive. Each gets its earliest safe minute, at its
+`usual_position` or else in the shallowest of the spots tried that will do. One that would be refused
+jumps the queue if all the ships in its way can go elsewhere. That's a good plan, but not always the
+one that fits the most ships.
+
+A year of six-minute tides and 4,000 ships takes about 3 seconds. Replanning 400 delays there with a
+very large `--push` takes about 7. With a random usual position for every ship, some 400 no longer
+fit, and each of those commands takes nearly a minute.
 
 ## How sure it is
 The proofs are of the library, for any scenario and for calls that return. Each names its
@@ -157,8 +177,9 @@ by less than a minute's change may be safe, and not allowed.
 - The checker passes each plan whose bookings are allowed, and that names just the scenario's ships,
   each once, refusing none that's reported `arrived`. The planner still runs it on every answer, and
   it never finds a fault there.
-- The search for one ship's berth finds the earliest allowed one, at any millimetre of the quay. It's
-  never run for a ship that's reported `arrived`, and `make_plan` fails just if there is one.
+- The search for one ship's berth finds the earliest allowed one at its usual position, if there's any
+  among the ships placed so far, and otherwise the earliest at any millimetre of the quay. It's never
+  run for a ship that's reported `arrived`, and `make_plan` fails just if there is one.
 - A ship is refused only if no allowed berth is left for it among the plan's bookings, and its reason
   is true. Both count only the time from its earliest arrival, and in a replan from `now`. Some
   other plan might still have fitted it in.
@@ -203,6 +224,8 @@ doesn't cover the jumping of the queue that follows.
   ship with a booking never loses it to one that had none.
 - On those ports, against a plain model of pushing: which ships are ahead, where and when the delayed
   one goes, who is pushed and how far, whether it's worth it, and that a limit of 0 pushes nobody.
+- By examples and on random ports: that whole plans and replans use usual positions, how a push is
+  weighed against one, and that one changes none of the checker's findings.
 - Against a plain model: that a stoppage adds no more time, weight or draft than it has to, and that
   weights, times and heights go into the straight lines in the right units.
 - By examples: the order in which ships are served, jumping the queue, preferring shallow water,
