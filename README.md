@@ -156,8 +156,8 @@ very large `--push` takes about 7. With a random usual position for every ship, 
 fit, and each of those commands takes nearly a minute.
 
 ## How sure it is
-The proofs are of the library, for any scenario and for calls that return. Each names its
-definitions, which are in src/berths/.
+The proofs are of the library, for any scenario and for calls that return. They know only of the
+delays that a call is given. Each heading names the files in src/berths/ that define its rules.
 
 **Proved of a plan that the checker passes,** and of each that `make_plan` or `replan` returns
 (safety.stet):
@@ -174,49 +174,55 @@ definitions, which are in src/berths/.
 **Proved of refusals** (allowed.stet, refusals.stet). A booking is *allowed* if it keeps those rules
 with its water judged a minute at a time, on the safe side, as NOTES.md describes. So one that clears
 by less than a minute's change may be safe, and not allowed.
-- The checker passes each plan whose bookings are allowed, and that names just the scenario's ships,
-  each once, refusing none that's reported `arrived`. The planner still runs it on every answer, and
-  it never finds a fault there.
-- The search for one ship's berth finds the earliest allowed one at its usual position, if there's any
-  among the ships placed so far, and otherwise the earliest at any millimetre of the quay. It's never
-  run for a ship that's reported `arrived`, and `make_plan` fails just if there is one.
-- A ship is refused only if no allowed berth is left for it among the plan's bookings, and its reason
-  is true. Both count only the time from its earliest arrival, and in a replan from `now`. Some
-  other plan might still have fitted it in.
+- `make_plan` and `replan` refuse a ship only if no allowed berth is left for it among the plan's
+  bookings, and the reason is true. That counts only the time from its earliest arrival, and in a
+  replan from `now`. Some other plan might still have fitted it in.
+- The checker passes a plan if its bookings are allowed, it names each of the scenario's ships once
+  and no others, and it refuses none that's reported `arrived`. **It takes other refusals on trust,**
+  so a plan that passes may refuse a ship that would fit.
+- The checker is run on every plan that the library makes, and never finds a fault there.
+- The search for one ship's berth finds the earliest allowed time at its usual position, clear of the
+  ships placed so far. Failing that, it finds the earliest at any millimetre of the quay. That the
+  finished plan has the ship there is only tested.
+- A ship that's reported `arrived` is never given a fresh berth. `make_plan` fails if there is one,
+  and for no other reason.
 
 **Proved of delays** (exact_delays.stet):
-- A late ship's earliest arrival becomes the latest time that was given for it.
+- A late ship's earliest arrival becomes the latest time that was given for it, unless it was already
+  later.
 - After stoppages, the schedule's weight is at every moment no less than the exact one, and at most a
-  kilogram more for each stoppage. The schedule doesn't end before the work does.
+  kilogram more for each stoppage. The schedule doesn't end before the work does. Each stoppage's
+  minute includes the stoppages listed before it, so **list them in the order that they happen.**
 - No delay makes a ship seem to have less draft than it will, whatever the shape of its draft table.
 - Each `arrived` is recorded for its ship, wherever it is in the list, and none is made up. Two
   different times for one ship are never accepted.
 - Delays change nothing but a ship's earliest and reported arrivals, its schedule and, after a
   stoppage, its drafts.
 
-**Proved of a replan,** with any limit on pushing (past.stet). The ships that have arrived are those
-reported `arrived`. For the rest it has to take the old plan's word: those booked until `now`, unless
-the scenario says that they couldn't come by then.
-- Each of those keeps its booked place, from its reported arrival or else its booked one. It stays for
-  its booked length, or for its work if that's longer. No other ship is sent into it, and no other is
-  booked in the past.
-- It rejects the reports just if one is after `now`, or of a ship with no booking. Otherwise it gives
-  up only if no allowed plan could leave those ships where they are.
-- A ship keeps a berth, though it may be moved, if its booking is still allowed and clashes with no
-  other that begins as early. A ship that has arrived counts for as long as it stays on, and one
-  that's reported `arrived` counts whenever it was booked for.
-- If all the old bookings are still allowed and no ship is new, none of them changes.
+**Proved of a replan,** with any limit on pushing (past.stet). A ship *has arrived* if it's reported
+`arrived`. So has one that the old plan books at or before `now`, unless it couldn't come by its booked
+time.
+- A ship that has arrived keeps its booked place, from its reported arrival or else its booked one. It
+  stays for its booked length, or for its work if that's longer. No other ship is sent into it, and no
+  other is booked in the past.
+- An `arrived` is rejected if it's after `now` or the ship has no booking, and for no other reason.
+- Otherwise a replan fails only if no allowed plan could leave the ships that have arrived where they
+  are, or if a ship that's still alongside was taken out of the scenario.
+- A ship keeps a berth, though it may be moved, if its booking is still allowed and clashes neither
+  with a ship that has arrived, nor with a booking that begins sooner or at the same minute.
+- If all the old bookings are still allowed, and no ship was added or taken out, none of them changes.
 
-**Proved of pushing** (past.stet), for each ship's try and for all of a replan's tries together. It
-doesn't cover the jumping of the queue that follows.
+**Proved of pushing** (past.stet), for the step of a replan in which ships try to keep their turns.
+That the finished plan keeps to these rules is only tested, and a ship that jumps the queue afterwards
+can move others past any limit.
 - Each ship that held a berth still does, at the same position and for as long. If its time changes,
-  it's later, and within both limits of its arrival in the old plan.
+  it's later, by no more than `--push` and its own `max_push`, counted from its arrival in the old plan.
 - The search for a time at one position finds the first allowed minute, if there's any.
 
 **Proved of changes** (changes.stet):
 - They name each ship whose booking or refusal differs and no other, once each and in order of name,
   with what each plan says of it.
-- Comparing fails just if a plan both books and refuses a ship.
+- Comparing fails if a plan both books and refuses a ship, and for no other reason.
 
 **Only tested.**
 - On random ports, most of them replanned several times over: which of two clashing bookings stands,
