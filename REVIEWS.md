@@ -55,3 +55,47 @@ clearances of 10 m that can come from 02:00 and work for 240 minutes. "The plan"
     101 s after `with_regulars`. For `scenario(6000, YEAR, YEAR)` it takes 9 s, and 137 s if each ship
     has one of seven usual positions. It isn't counted as a bug, since the first port has a year's ships
     waiting at once, and the second refuses a quarter of its ships.
+
+## 6 January 2027, at f5fa612
+**No bug was found.** This review looked where the one above didn't:
+- The library, called from another project: a scenario built in code, delays applied in two calls,
+  saving and reading back a delayed scenario, the largest push, and catching failures.
+- What `check` says, word for word, against a separate model in exact fractions. They agreed on all
+  12,520 findings for 3,000 random plans with bookings changed at random.
+- Those ports with the dates, the quay's marks and the datum shifted, the ships renamed and the times
+  in mixed zones. Plans and replans shifted to match. Replanning an empty plan gave the answer of
+  `plan`, and taking out the refused ships changed none of its bookings.
+- Pipes, links, a byte order mark, swapped files, a full disk, and odd ways to write a time or a number.
+- Speed with stays of up to 120 days, 6,000 identical ships, and every ship of a year delayed at once.
+  Each took under 5 s. The slowest case was `scenario(4000, YEAR, YEAR)` of test/large.py with the quay
+  3 m shallower, where 689 ships are too deep: `plan` took 37 s, and a replan with no delay 29 s.
+
+### For the owner to decide
+Each of these was seen, and breaks no written rule. "The port" and "the plan" are as above, and the
+numbers go on from there.
+
+12. **A stoppage that's listed twice counts twice, and can make a grounding pass.** In the port, let the
+    tide be -1 m at 05:00. A can come from 00:00, loads from a draft of 5 m to 9 m, is booked from 00:00
+    to 08:00, and stops for 60 minutes at minute 60. `check` says that it lacks water at 04:45. With that
+    entry twice, it says "The plan is safe". README.md's "The same entry twice is harmless" is about
+    `arrived`, but could be taken for all delays. Should an exact repeat be refused?
+13. **A delay can call a ship in 17 hours early, with no notice.** A is the only ship, and is booked by
+    hand at 110 m from 20:00 to midnight. Give it a stoppage of one minute, and replan at 03:00. It's
+    booked at 10 m from 03:00, with or without `--push 60`, though its own berth is free for that minute.
+14. **A ship that a replan books at `now` counts at once as having arrived.** On a quay of 100 m, A alone
+    is booked at 02:00 and late until 03:00. A replan at 05:00 books it from 05:00. Lower the tide at
+    07:00 to -5 m, and replan that answer, still at 05:00. It exits with 4, though nobody has called A in.
+    Replanning the first plan instead books it safely from 07:06.
+15. **Preferring shallow water can get a ship refused.** A and B are the only ships, and the tide data
+    ends at 10:00. The quay is 10.01 m deep up to 120 m, and 10 m deep beyond, and `plan` books both.
+    Split the first section at 50 m, with no change of depth. Now A lies at 50 m, to save a centimetre,
+    and B is refused as `no_room`. `check` still passes them at 10 m and 110 m.
+16. **Correcting a stoppage doesn't shorten the stay.** Stop A for 600 minutes, mistyped for 60, and
+    replan the plan at 03:00. A stays until 16:00. Correct it and replan that answer, and A still holds
+    its berth until 16:00, though its work ends at 07:00. The planner has to go back to the older plan.
+17. **Spare time in a handmade booking can block a replan.** Let the tide be -2 m at 11:00. A alone draws
+    9 m, is safely booked from 02:00 to 10:00, and ties up at 02:30. Its stay then runs to 10:30, so
+    `replan` exits with 4 and "no plan is safe", though its work is done at 06:30.
+18. **A ship that never came can't be cancelled in one step.** Take A out of the scenario, and replan the
+    plan at 03:00. It exits with 4, since A is taken to be alongside. Reporting it `late` as well exits
+    with 2, since it isn't in the scenario. Neither message says to take it out of the plan too.
