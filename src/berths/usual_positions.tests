@@ -9,7 +9,7 @@ import ./turns { clock, late, moves, ship, small_port, stay }
 import ./units { Distance }
 
 // Two ships fit at a time.
-fn port_with(usual: [(Text, Distance)], names: [Text] = ["A", "B", "C"]) -> Scenario {
+pub fn port_with(usual: [(Text, Distance)], names: [Text] = ["A", "B", "C"]) -> Scenario {
   var vessels = Map.of(names, name => (name, ship("02:00")))
   for (name, position) in usual { vessels[name].usual_position = position }
   Scenario { ..small_port(), quay: quay_of([(0, 200, 10)]), vessels }
@@ -22,7 +22,7 @@ fn closing_at(time: Str, port: Scenario) -> Scenario {
 fn plan_of(bookings: [(Text, Booking)]) -> Plan { Plan { bookings: Map.of_pairs(bookings) } }
 
 // The plan if no ship has a usual position.
-fn plain_bookings() -> List<(Text, Booking)> {
+pub fn plain_bookings() -> List<(Text, Booking)> {
   [stay("A", "02:00"), stay("B", "02:00", position: 110), stay("C", "06:01")]
 }
 
