@@ -3,7 +3,7 @@
 import json { Json }
 import ./curve { Curve, Ratio, bounds_at, steepest_fall, value_at, whole }
 import ./exact_delays {
-  draft_at, hides_no_draft, is_delayed, keeps_weights, progress, progress_after,
+  draft_at, hides_no_draft, is_delayed, keeps_weights, progress, progress_after, stops_in_order,
 }
 import ./scenario { DraftRow, Load, Scenario, Schedule, Vessel }
 import ./units { Distance, Metres, Minutes, Time, Tonnes }
@@ -58,6 +58,10 @@ pub fn with_delays(take scenario: Scenario, delays: [Delay]) -> Scenario {
         and is_delayed(delays, name, planned, vessel)
         and hides_no_draft(delays, name, planned, vessel)
     }
+  }
+
+  claim if succeeds {
+    every name: Text { stops_in_order(delays, name) }
   }
 
   for done, delay in delays {

@@ -26,6 +26,23 @@ pub spec fn progress_after(delays: [Delay], name: Text, elapsed: Ratio) -> Ratio
   progress_after(delays[..delays.size - 1], name, before_last)
 }
 
+// Each of the ship's stoppages starts no sooner than the end of every one that's listed before it.
+// Otherwise it would shift that one, and the ship would seem to have another weight than it will.
+pub spec fn stops_in_order(delays: [Delay], name: Text) -> Bool {
+  every j in 0..delays.size {
+    every i in 0..j {
+      if delays[i] is :stoppage(earlier)
+          and delays[j] is :stoppage(later)
+          and earlier.vessel == name
+          and later.vessel == name
+          and earlier.minutes > 0
+          and later.minutes > 0 {
+        earlier.at_minute + earlier.minutes <= later.at_minute
+      }
+    }
+  }
+}
+
 pub spec fn earliest_after(delays: [Delay], name: Text, earliest: Int) -> Int {
   last = delays.last() else return earliest
   before_last = earliest_after(delays[..delays.size - 1], name, earliest)
