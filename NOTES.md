@@ -28,6 +28,8 @@
 11. `changes` names every ship whose booking or refusal differs, and no other.
 12. A ship is never sent away from its usual position just so that it can come sooner.
 13. A usual position changes no answer of `check`.
+14. A list in which one ship's stoppages overlap or run backwards is never accepted, and no other list
+    is refused for its order.
 
 ## Other rules
 - The clearances that face each other add up, and all clearances stay within the quay.

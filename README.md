@@ -57,7 +57,13 @@ It outranks the ship's earliest arrival and every `late` for it. Stoppages count
 - `check` reports the ship unless it's booked to arrive at exactly that time.
 - `plan` has no booking to keep, and exits with 2.
 - Two different times for one ship are bad input. In a replan, so is a time after `now`, or a ship
-  with no booking. The same entry twice is harmless.
+  with no booking. The same `arrived` twice is harmless.
+
+List each ship's stoppages in the order that they happen, since each one's `at_minute` includes the
+stoppages before it. One that starts before an earlier one's end, which is `at_minute` plus `minutes`,
+is bad input, and the command names the ship. Starting exactly then is fine, and stoppages of 0 minutes
+are ignored. **Only stoppages in the same list are compared,** so the library doesn't notice one that's
+repeated or out of order in a second call of `with_delays`.
 
 ## Usual positions
 A vessel's `usual_position` is a mark for its stern, written like a booking's `position`, or `null` for
@@ -191,8 +197,9 @@ by less than a minute's change may be safe, and not allowed.
 - A late ship's earliest arrival becomes the latest time that was given for it, unless it was already
   later.
 - After stoppages, the schedule's weight is at every moment no less than the exact one, and at most a
-  kilogram more for each stoppage. The schedule doesn't end before the work does. Each stoppage's
-  minute includes the stoppages listed before it, so **list them in the order that they happen.**
+  kilogram more for each stoppage. The schedule doesn't end before the work does.
+- A list in which one ship's stoppages overlap or run backwards is never accepted. If a list is refused
+  for its order, the ship that's named has such stoppages.
 - No delay makes a ship seem to have less draft than it will, whatever the shape of its draft table.
 - Each `arrived` is recorded for its ship, wherever it is in the list, and none is made up. Two
   different times for one ship are never accepted.
@@ -235,7 +242,7 @@ can move others past any limit.
 - Against a plain model: that a stoppage adds no more time, weight or draft than it has to, and that
   weights, times and heights go into the straight lines in the right units.
 - By examples: the order in which ships are served, jumping the queue, preferring shallow water,
-  which problems the checker names, and which delays are refused.
+  which problems the checker names, and which delays are refused for other reasons than their order.
 - Reading and writing the files, the options, the wording of reasons and changes, which gap in the
   tide data is named, and the exit codes.
   test/large.py also audits the built program's plans for thousands of ships from the files alone.

@@ -26,7 +26,8 @@ pub fn check_plan(scenario: Scenario, plan: Plan) -> List<Finding> {
   checker.check_plan(scenario, plan)
 }
 
-// Returns the scenario that these delays leave, applied in order.
+// Returns the scenario that these delays leave, applied in order. It fails if a stoppage starts
+// before the end of one that this list has earlier for the same ship.
 pub fn with_delays(take scenario: Scenario, delays: [Delay]) -> Scenario fails DelayError {
   claim same as delaying.with_delays
 

@@ -100,7 +100,9 @@ def audit(port, delays, plan, afloat):
         present.append((departure, start, end))
 
         stoppages = [delay for delay in reversed(delays) if delay["vessel"] == name]
-        work = ship["cargo"][-1]["minute"] + sum(stop["minutes"] for stop in stoppages)
+        work = ship["cargo"][-1]["minute"]
+        for stop in reversed(stoppages):
+            work = max(work, stop["at_minute"]) + stop["minutes"]
         assert arrival >= minute_of(ship["earliest_arrival"]) and departure == arrival + work, name
 
         stay = (name, stern, arrival, departure, len(stoppages))
@@ -144,7 +146,7 @@ def exercise(name, port):
 
     # The second replan starts from the first, when some of the ships have come.
     delays = []
-    for now, at_minute in [(0, 60), (10 * 24 * 60, 217)]:
+    for now, at_minute in [(0, 60), (10 * 24 * 60, 377)]:
         coming = [ship for ship, booking in plan["bookings"].items() if booking["arrival"] > at(now)]
         delays += [
             {"type": "stoppage", "vessel": ship, "at_minute": at_minute, "minutes": 300}

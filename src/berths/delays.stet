@@ -23,7 +23,12 @@ pub data Stoppage { vessel: Text, at_minute: Minutes, minutes: Minutes }
 // The ship tied up at this time, at the position of its booking.
 pub data Arrived { vessel: Text, time: Time }
 
-pub type DelayError = unknown_vessel(Text) | endless(Text) | bottomless(Text) | arrived_twice(Text)
+pub type DelayError =
+  | unknown_vessel(Text)
+  | endless(Text)
+  | bottomless(Text)
+  | arrived_twice(Text)
+  | out_of_order(Text)
 
 pub DelayError is Shown {
   fn text(self) -> Text {
@@ -32,6 +37,8 @@ pub DelayError is Shown {
       :endless(name) => "{name} would work for over 8,000 years"
       :bottomless(name) => "{name} would have a draft of over 1,000 km"
       :arrived_twice(name) => "{name} can't have arrived at two different times"
+      :out_of_order(name) =>
+        "{name} has a stoppage that starts before the end of one listed earlier"
     }
   }
 }
@@ -45,7 +52,7 @@ pub fn Delay.vessel(self) -> Str {
 }
 
 // Applies the delays in order, so a stoppage counts its minute in the schedule that the earlier
-// ones left.
+// ones left. It mustn't start before the end of any of those.
 pub fn with_delays(take scenario: Scenario, delays: [Delay]) -> Scenario {
   claim if succeeds {
     result == Scenario { ..old scenario, vessels: result.vessels }
@@ -64,6 +71,9 @@ pub fn with_delays(take scenario: Scenario, delays: [Delay]) -> Scenario {
     every name: Text { stops_in_order(delays, name) }
   }
 
+  claim if fails DelayError.out_of_order(name) { not stops_in_order(delays, name) }
+
+  check_order(delays)
   for done, delay in delays {
     invariant every name, planned in old scenario.vessels {
       scenario.vessels.get(name) is some(vessel)
@@ -83,6 +93,39 @@ pub fn with_delays(take scenario: Scenario, delays: [Delay]) -> Scenario {
   }
 
   scenario
+}
+
+fn check_order(delays: [Delay]) fails DelayError {
+  claim if succeeds {
+    every name: Text { stops_in_order(delays, name) }
+  }
+
+  claim if fails DelayError.out_of_order(name) { not stops_in_order(delays, name) }
+
+  var resumes_at = Map<Text, Int>()
+  for done, delay in delays {
+    invariant every name: Text { stops_in_order(delays[..done], name) }
+    invariant every seen in delays[..done] {
+      if seen is :stoppage(stoppage) and stoppage.minutes > 0 {
+        resumes_at.get(stoppage.vessel) is some(end)
+          and stoppage.at_minute + stoppage.minutes <= end
+      }
+    }
+
+    invariant every name, end in resumes_at {
+      any i in 0..done {
+        delays[i] is :stoppage(stoppage)
+          and stoppage.vessel == name
+          and stoppage.minutes > 0
+          and stoppage.at_minute + stoppage.minutes == end
+      }
+    }
+
+    :stoppage(Stoppage { vessel, at_minute, minutes }) = delay else continue
+    if minutes == 0 { continue }
+    if resumes_at.get(vessel) is some(end) and at_minute < end { fail :out_of_order(vessel) }
+    resumes_at[vessel] = at_minute + minutes
+  }
 }
 
 fn apply(edit vessel: Vessel, delay: Delay) {

@@ -98,3 +98,29 @@ test "delays leave the scenario that the model's do" (seed: u64) {
   expect found == model.delayed(port, delays)
   expect found.vessels.keys() == port.vessels.keys()
 }
+
+test "a list is refused just if a stoppage starts too soon, and its ship is named" (seed: u64) {
+  var rng = random.new(seed)
+  port = model.random_port(edit rng)
+  var delays = List<Delay>(), culprit: Text? = none
+  for _ in 0..4 {
+    for delay in model.careless_delays(edit rng, port) {
+      if delay is :stoppage(stoppage) and model.starts_too_soon(stoppage, delays) {
+        culprit = culprit else stoppage.vessel
+      }
+
+      delays.push(delay)
+    }
+
+    if culprit is some(name) {
+      expect with_delays(port, delays) fails :out_of_order(named) and named == name
+    } else {
+      expect with_delays(port, delays) == model.delayed(port, delays)
+    }
+  }
+}
+
+test "only the stoppages in one list are compared" {
+  expect delayed([stop(25, 30), stop(25, 30)]) fails :out_of_order("A")
+  expect delayed([stop(25, 30)], delayed([stop(25, 30)])).work_minutes() == 160
+}

@@ -91,7 +91,7 @@ pub fn random_booking(edit rng: Rng) -> Booking {
 }
 
 // A ship may have several delays, in any order. A stoppage falls anywhere in the work, or after it.
-pub fn random_delays(edit rng: Rng, port: Scenario) -> List<Delay> {
+pub fn careless_delays(edit rng: Rng, port: Scenario) -> List<Delay> {
   var delays = List<Delay>()
   for vessel, _ in port.vessels {
     if rng.chance(0.3) {
@@ -111,6 +111,35 @@ pub fn random_delays(edit rng: Rng, port: Scenario) -> List<Delay> {
 
   rng.shuffle(edit delays)
   delays
+}
+
+// The same, but a stoppage that would start too soon is put back until those before it have ended.
+pub fn random_delays(edit rng: Rng, port: Scenario, so_far: [Delay] = []) -> List<Delay> {
+  var delays = List<Delay>()
+  for delay in careless_delays(edit rng, port) {
+    if delay is :stoppage(drawn) {
+      var stoppage = copy drawn
+      while starts_too_soon(stoppage, so_far) or starts_too_soon(stoppage, delays) {
+        stoppage.at_minute += 1 + rng.below(3)
+      }
+
+      delays.push(:stoppage(stoppage))
+    } else {
+      delays.push(delay)
+    }
+  }
+
+  delays
+}
+
+pub fn starts_too_soon(stoppage: Stoppage, earlier: [Delay]) -> Bool {
+  stoppage.minutes > 0
+    and earlier.any(
+      delay => delay is :stoppage(other)
+        and other.vessel == stoppage.vessel
+        and other.minutes > 0
+        and stoppage.at_minute < other.at_minute + other.minutes
+    )
 }
 
 pub fn delayed(take port: Scenario, delays: [Delay]) -> Scenario {

@@ -27,7 +27,7 @@ fn rounds(
   var delays = List<Delay>(), now = 0, played = List<Round>()
   var previous = if rng.chance(0.5) { make_plan(port) } else { careless_plan(edit rng, port) }
   for round in 0..4 {
-    delays += model.random_delays(edit rng, port)
+    delays += model.random_delays(edit rng, port, so_far: delays)
       .filter(delay => has_not_come(previous, delay, now) or rng.chance(0.3))
     for i in 0..rng.below(3) {
       port.vessels["new {round}.{i}"] = model.small_vessel(edit rng)
