@@ -1,7 +1,7 @@
 // These tests run the real main on a simulated machine.
 import berths { Booking, Late, Minutes, Stoppage, Tide }
 import server/scenarios { CommandResult, run_command, write_file }
-import ./berths/samples { cargo_of, drafts_of }
+import ./berths/samples { cargo_of, drafts_of, quay_of }
 import ./berths/turns { ship, stay }
 import ./berths/usual_positions { plain_bookings, port_with }
 
@@ -544,5 +544,27 @@ test "a stoppage may start as the last one ends, and one of 0 minutes is ignored
     too_soon = stop("A", 119, 30)
     expect replan_at("01:00", [first, too_soon]) == rejected(out_of_order)
     expect replan_at("01:00", [first, stop("B", 0, 5), too_soon]) == rejected(out_of_order)
+  })
+}
+
+test "spare time absorbs a late arrival, and an early ship stays as long as booked" with scenarios {
+  var port = port_with([], ["A"])
+  port.tide[11].height = -2
+  port.vessels["A"].drafts = drafts_of([(0, 9), (1000, 9)])
+  (time, expected) = each(("02:30", "A 10 06T02:30 06T10:00"), ("01:00", "A 10 06T01:00 06T09:00"))
+  with_port(port, [stay("A", "02:00", 480)], () => {
+    mended = replan_at("03:00", [arrived("A", time)])
+    expect mended.exit_code == 0
+    expect stays(mended) == [expected]
+  })
+}
+
+test "a ship that ties up late holds up the next only if its work needs it" with scenarios {
+  port = Scenario { ..port_with([], ["A", "B"]), quay: quay_of([(0, 100, 10)]) }
+  with_port(port, [stay("A", "02:00", 300), stay("B", "07:01")], () => {
+    expect stays(replan_at("04:00", [arrived("A", "02:30")]))
+      == ["A 10 06T02:30 06T07:00", "B 10 06T07:01 06T11:01"]
+    expect stays(replan_at("04:00", [arrived("A", "03:30")]))
+      == ["A 10 06T03:30 06T07:30", "B 10 06T07:31 06T11:31"]
   })
 }
