@@ -114,6 +114,23 @@ pub spec fn respects_reports(
   }
 }
 
+// The harm: a ship that tied up late is held past its booked departure with no work left to do.
+pub spec fn holds_no_late_ship(
+  scenario: Scenario,
+  previous: Plan,
+  bookings: Map<Text, Booking>,
+) -> Bool {
+  every name, vessel in scenario.vessels {
+    if vessel.arrived is some(time)
+        and previous.bookings.get(name) is some(was)
+        and time.minute > was.arrival.minute {
+      bookings.get(name) is some(booking)
+        and (booking.departure.minute <= was.departure.minute
+          or any load in vessel.cargo { booking.departure.minute <= time.minute + load.minute })
+    }
+  }
+}
+
 // The booking is still allowed, and so is no other that clashes with it and begins as early. A ship
 // that has arrived counts for as long as it stays on, and a reported one whenever it was booked
 // for.

@@ -6,8 +6,8 @@ import ./board { Board, by_earliest_arrival, settled_board_is_a_true_plan }
 import ./checker { Finding, check_bookings, check_plan }
 import ./curve
 import ./past {
-  are_reports_possible, has_arrived, invents_no_past, is_undisturbed, keeps_arrived,
-  respects_reports, sends_none_into_a_ship, stays_on,
+  are_reports_possible, has_arrived, holds_no_late_ship, invents_no_past, is_undisturbed,
+  keeps_arrived, respects_reports, sends_none_into_a_ship, stays_on,
 }
 import ./plan { Booking, Plan, Refusal }
 import ./refusals { refuses_truly }
@@ -70,6 +70,7 @@ pub fn replan(scenario: Scenario, previous: Plan, now: Time, push: PushLimit) ->
   claim if succeeds { refuses_truly(scenario, result, now.minute) }
   claim if succeeds { keeps_arrived(scenario, previous, result.bookings, now) }
   claim if succeeds { respects_reports(scenario, previous, result.bookings) }
+  claim if succeeds { holds_no_late_ship(scenario, previous, result.bookings) }
   claim if succeeds { invents_no_past(scenario, previous, result.bookings, now) }
   claim if succeeds {
     sends_none_into_a_ship(scenario, previous, result.bookings, now)
