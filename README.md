@@ -52,8 +52,9 @@ a replan may give its place to another. Once it has tied up, add:
 
 That says it tied up then, at the position of its booking, whether before or after the booked time.
 It outranks the ship's earliest arrival and every `late` for it. Stoppages count from the real arrival.
-- `replan` keeps the ship there from that time, for its booked length or for its work if that's
-  longer, and replans the others around it. If it isn't safe there, the exit code is 4.
+- `replan` keeps the ship there from that time, and replans the others around it. If it came after its
+  booked time, it keeps its booked departure, and otherwise its booked length of stay. Either way it
+  stays on until its work is done. If it isn't safe there, the exit code is 4.
 - `check` reports the ship unless it's booked to arrive at exactly that time.
 - `plan` has no booking to keep, and exits with 2.
 - Two different times for one ship are bad input. In a replan, so is a time after `now`, or a ship
@@ -210,8 +211,8 @@ by less than a minute's change may be safe, and not allowed.
 `arrived`. So has one that the old plan books at or before `now`, unless it couldn't come by its booked
 time.
 - A ship that has arrived keeps its booked place, from its reported arrival or else its booked one. It
-  stays for its booked length, or for its work if that's longer. No other ship is sent into it, and no
-  other is booked in the past.
+  stays until its booked departure if it tied up late, and otherwise for its booked length. Only its
+  work holds it any longer. No other ship is sent into it, and no other is booked in the past.
 - An `arrived` is rejected if it's after `now` or the ship has no booking, and for no other reason.
 - Otherwise a replan fails only if no allowed plan could leave the ships that have arrived where they
   are, or if a ship that's still alongside was taken out of the scenario.

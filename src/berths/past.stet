@@ -18,14 +18,18 @@ pub spec fn are_reports_possible(scenario: Scenario, previous: Plan, now: Time) 
   }
 }
 
-// The same place, from the reported arrival or else the booked one, for as long as it was booked or
-// as its work takes, whichever is longer.
+// The same place, from the reported arrival or else the booked one. A ship that's late stays until
+// its booked departure, and any other for as long as it was booked, unless its work takes longer.
 pub spec fn stays_on(vessel: Vessel, was: Booking, booking: Booking) -> Bool {
   work = vessel.cargo[vessel.cargo.size - 1].minute
   booking.position == was.position
     and booking.arrival == (vessel.arrived else was.arrival)
-    and booking.departure.minute - booking.arrival.minute
-      == max(was.departure.minute - was.arrival.minute, work)
+    and if booking.arrival.minute > was.arrival.minute {
+      booking.departure.minute == max(was.departure.minute, booking.arrival.minute + work)
+    } else {
+      booking.departure.minute - booking.arrival.minute
+        == max(was.departure.minute - was.arrival.minute, work)
+    }
 }
 
 // The rule: each ship that has arrived stays on. One that has been taken out of the scenario can't,

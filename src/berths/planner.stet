@@ -243,8 +243,9 @@ fn arrived_ships(scenario: Scenario, previous: Plan, now: Time) -> Map<Text, Boo
     was_due = vessel.earliest_arrival.minute <= booking.arrival.minute <= now.minute
     if vessel.arrived is none and not was_due { continue }
     arrival = vessel.arrived else booking.arrival
-    booked_minutes = booking.departure.minute - booking.arrival.minute
-    departure = Minutes.of(arrival.minute + max(booked_minutes, vessel.work_minutes()))
+    minutes_early = max(booking.arrival.minute - arrival.minute, 0)
+    due_out = booking.departure.minute - minutes_early
+    departure = Minutes.of(max(due_out, arrival.minute + vessel.work_minutes()))
       else fail UnsafeAlongside { findings: [Finding { vessel: name, problem: :beyond_tide_data }] }
     arrived[name] = Booking { ..booking, arrival, departure: Time { minute: departure } }
   }

@@ -120,10 +120,12 @@ test "a ship that ties up out of turn keeps its place, and the one that was due 
   }
 }
 
-test "a ship that has tied up stays for its booked length, or for its work if that's longer" {
+test "a ship stays for its booked length if early, to its departure if late, or for its work" {
   port = with_delays(calm_port([("A", coaster())]), [arrived("A", 10)])
   expect replan(port, plan_of([("A", booking_of(50, 500, 650))]), at(10), push: 0)
     == plan_of([("A", booking_of(50, 10, 160))])
+  expect replan(port, plan_of([("A", booking_of(50, 9, 159))]), at(10), push: 0)
+    == plan_of([("A", booking_of(50, 10, 159))])
   expect replan(port, plan_of([("A", booking_of(50, 0, 1))]), at(900), push: 0)
     == plan_of([("A", booking_of(50, 10, 110))])
   expect replan(

@@ -101,7 +101,10 @@ fn arrived(port: Scenario, previous: Plan, now: Minutes) -> Map<Text, Booking> {
   var found = Map<Text, Booking>()
   for name, was in previous.bookings {
     vessel = port.vessels[name]
-    if vessel.arrived is some(time) {
+    if vessel.arrived is some(time) and time.minute > was.arrival.minute {
+      done = time.minute + model.work_of(vessel)
+      found[name] = Booking { ..was, arrival: time, departure: at(max(done, was.departure.minute)) }
+    } else if vessel.arrived is some(time) {
       length = max(was.departure.minute - was.arrival.minute, model.work_of(vessel))
       found[name] = Booking { ..was, arrival: time, departure: at(time.minute + length) }
     } else if vessel.earliest_arrival.minute <= was.arrival.minute <= now {
