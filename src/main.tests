@@ -568,3 +568,12 @@ test "a ship that ties up late holds up the next only if its work needs it" with
       == ["A 10 06T03:30 06T07:30", "B 10 06T07:31 06T11:31"]
   })
 }
+
+test "a ship with a minute more of work just leaves a minute later" with scenarios {
+  command = "replan port plan --now 2027-01-06T03:00:00Z" + each("", " --push 60")
+  with_port(port_with([], ["A"]), [stay("A", "20:00", position: 110)], () => {
+    mended = run_with([stop("A", 100, 1)], command)
+    expect mended.exit_code == 0
+    expect stays(mended) == ["A 110 06T20:00 07T00:01"]
+  })
+}
