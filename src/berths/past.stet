@@ -5,7 +5,7 @@ import ./allowed { is_allowed_alone }
 import ./plan { Booking, Plan }
 import ./safety { are_apart }
 import ./scenario { Scenario, Vessel }
-import ./units { PushLimit, Time }
+import ./units { Minutes, PushLimit, Time }
 
 pub spec fn has_arrived(vessel: Vessel, was: Booking, now: Time) -> Bool {
   vessel.arrived is not none or vessel.earliest_arrival.minute <= was.arrival.minute <= now.minute
@@ -161,6 +161,29 @@ pub spec fn is_undisturbed(
         }
       }
     }
+}
+
+// The same place and arrival, until the booked departure or the end of the work if that's later.
+pub spec fn lengthened(scenario: Scenario, name: Text, was: Booking) -> Booking? {
+  vessel = try scenario.vessels.get(name)
+  done = try Minutes.of(was.arrival.minute + vessel.cargo[vessel.cargo.size - 1].minute)
+  Booking { ..was, departure: Time { minute: max(was.departure.minute, done) } }
+}
+
+// The old plan would be allowed if each ship just stayed on until its work was done.
+pub spec fn only_needs_lengthening(scenario: Scenario, previous: Plan) -> Bool {
+  every name, was in previous.bookings {
+    scenario.vessels.get(name) is some(vessel)
+      and lengthened(scenario, name, was) is some(booking)
+      and is_allowed_alone(scenario, vessel, booking)
+      and every other_name, other_was in previous.bookings {
+        if other_name != name
+            and scenario.vessels.get(other_name) is some(other_vessel)
+            and lengthened(scenario, other_name, other_was) is some(other) {
+          are_apart(vessel, booking, other_vessel, other)
+        }
+      }
+  }
 }
 
 // All that pushing may do to the booking that a ship holds: put it back, in the same place and for

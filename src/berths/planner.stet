@@ -7,7 +7,8 @@ import ./checker { Finding, check_bookings, check_plan }
 import ./curve
 import ./past {
   are_reports_possible, has_arrived, holds_no_late_ship, invents_no_past, is_undisturbed,
-  keeps_arrived, respects_reports, sends_none_into_a_ship, stays_on,
+  keeps_arrived, lengthened, only_needs_lengthening, respects_reports, sends_none_into_a_ship,
+  stays_on,
 }
 import ./plan { Booking, Plan, Refusal }
 import ./refusals { refuses_truly }
@@ -89,6 +90,18 @@ pub fn replan(scenario: Scenario, previous: Plan, now: Time, push: PushLimit) ->
         previous.bookings.has(name) or previous.refused.has(name)
       } {
     every name, was in previous.bookings { result.bookings.get(name) == was }
+  }
+
+  // Nor is a ship moved or called in at another time, if each can finish its work where it's
+  // booked.
+  claim if succeeds
+      and only_needs_lengthening(scenario, previous)
+      and every name, _ in scenario.vessels {
+        previous.bookings.has(name) or previous.refused.has(name)
+      } {
+    every name, was in previous.bookings {
+      result.bookings.get(name) == lengthened(scenario, name, was)
+    }
   }
 
   claim (fails ArrivalError(_)) == not are_reports_possible(scenario, previous, now)

@@ -117,14 +117,18 @@ fn arrived(port: Scenario, previous: Plan, now: Minutes) -> Map<Text, Booking> {
 }
 
 // The ships that have arrived, and then each booking that's safe among those that come before it.
+// Last come those that are too short, if they're safe until the work is done.
 fn Round.standing(self) -> Map<Text, Booking> {
   var standing = arrived(@port, @previous, @now)
-  for minute in 0..=model.last_minute {
-    for name, was in @previous.bookings {
-      if was.arrival.minute == minute
-          and not standing.has(name)
-          and model.allows(@port, @port.vessels[name], was, standing) {
-        standing[name] = was
+  for may_lengthen in [false, true] {
+    for minute in 0..=model.last_minute {
+      for name, was in @previous.bookings {
+        if was.arrival.minute != minute or standing.has(name) { continue }
+        vessel = @port.vessels[name]
+        done = minute + model.work_of(vessel)
+        is_lengthened = may_lengthen and was.departure.minute < done
+        booking = if is_lengthened { booking_of(was.position, minute, done) } else { was }
+        if model.allows(@port, vessel, booking, standing) { standing[name] = booking }
       }
     }
   }
