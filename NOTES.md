@@ -65,6 +65,8 @@
   pushing, it moves a safe one only for a delayed, displaced or new ship that would otherwise be
   refused. A ship that had a booking never loses it to one that had none, and one that was refused
   before only gets free room.
+- A booking that a replan has lengthened counts as kept from then on. So a later one isn't lengthened
+  into it, and it can be pushed or moved aside like any other.
 - A ship that lost its booking and has been placed again can be pushed for one that's ahead of it. It
   keeps its new position, and its own wait counts toward its limit.
 - A ship that finds no berth in its turn gets any room that later pushes open, before it jumps the

@@ -66,6 +66,12 @@ is bad input, and the command names the ship. Starting exactly then is fine, and
 are ignored. **Only stoppages in the same list are compared,** so the library doesn't notice one that's
 repeated or out of order in a second call of `with_delays`.
 
+If a ship hasn't arrived, and its booking is too short for its work, `replan` first tries the same
+position and arrival until the work is done. That stands if it's safe, the ship can come by then, and
+it's clear of the ships that have arrived and all the bookings that the replan keeps. Such ships are
+tried in order of booked arrival, with ties as the plan lists them, before any ship is placed or pushed.
+**Otherwise the ship loses its booking, and may then be booked earlier, even at `now`.**
+
 ## Usual positions
 A vessel's `usual_position` is a mark for its stern, written like a booking's `position`, or `null` for
 none. Wherever `plan` or `replan` chooses a position for that ship, it comes at the first minute that's
@@ -219,6 +225,8 @@ time.
 - A ship keeps a berth, though it may be moved, if its booking is still allowed and clashes neither
   with a ship that has arrived, nor with a booking that begins sooner or at the same minute.
 - If all the old bookings are still allowed, and no ship was added or taken out, none of them changes.
+- If they'd all be allowed once each lasted until its work was done, and no ship was added or taken
+  out, that lengthening is the only change to them.
 
 **Proved of pushing** (past.stet), for the step of a replan in which ships try to keep their turns.
 That the finished plan keeps to these rules is only tested, and a ship that jumps the queue afterwards
@@ -234,8 +242,8 @@ can move others past any limit.
 
 **Only tested.**
 - On random ports, most of them replanned several times over: which of two clashing bookings stands,
-  that a safe one is moved only by a push or for a ship that would otherwise be refused, and that a
-  ship with a booking never loses it to one that had none.
+  which are lengthened when not all can be, that a safe one is moved only by a push or for a ship that
+  would otherwise be refused, and that a ship with a booking never loses it to one that had none.
 - On those ports, against a plain model of pushing: which ships are ahead, where and when the delayed
   one goes, who is pushed and how far, whether it's worth it, and that a limit of 0 pushes nobody.
 - By examples and on random ports: that whole plans and replans use usual positions, how a push is

@@ -172,6 +172,7 @@ pub spec fn lengthened(scenario: Scenario, name: Text, was: Booking) -> Booking?
 
 // The old plan would be allowed if each ship just stayed on until its work was done.
 pub spec fn only_needs_lengthening(scenario: Scenario, previous: Plan) -> Bool {
+  opaque
   every name, was in previous.bookings {
     scenario.vessels.get(name) is some(vessel)
       and lengthened(scenario, name, was) is some(booking)

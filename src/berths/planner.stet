@@ -56,8 +56,8 @@ pub data UnsafeAlongside { findings: List<Finding> }
 // Mends a plan for a scenario that has changed, as it does by `delays.with_delays`.
 //
 // A ship that has arrived stays where it is until its work is done. The other bookings stand if
-// they're still safe. Ships that lost theirs are placed next, then new ones, and last those that
-// were refused before.
+// they're still safe, and then those that are too short are lengthened if there's room. Ships that
+// lost theirs are placed next, then new ones, and last those that were refused before.
 //
 // So that a ship which lost its booking can keep its turn, those behind it may be put back by up to
 // `push` minutes from their arrivals in the previous plan.
@@ -157,7 +157,8 @@ pub fn replan(scenario: Scenario, previous: Plan, now: Time, push: PushLimit) ->
   checked(scenario, board, refused)
 }
 
-// Puts back each booking that's still safe, the earliest first, and returns the other ships.
+// Puts back each booking that's still safe, the earliest first, and then those that only need to be
+// longer. It returns the other ships.
 fn keep_bookings(edit board: Board, scenario: Scenario, previous: Plan, now: Time) -> List<Text> {
   proved require board.is_sound(scenario), board.now == now.minute
   proved require every name: Text {
@@ -176,6 +177,12 @@ fn keep_bookings(edit board: Board, scenario: Scenario, previous: Plan, now: Tim
 
   claim every name: Text {
     if board.has(name) { previous.bookings.has(name) }
+  }
+
+  claim if only_needs_lengthening(scenario, previous) {
+    result.is_empty() and every name, was in previous.bookings {
+      board.has(name) and board.booking(name) == lengthened(scenario, name, was)
+    }
   }
 
   claim every name in result {
@@ -216,7 +223,45 @@ fn keep_bookings(edit board: Board, scenario: Scenario, previous: Plan, now: Tim
     if not board.keep(scenario, name, booking) { displaced.push(name) }
   }
 
-  displaced
+  proof only_short_bookings_are_left(scenario, previous, now, old board, board)
+  lengthen_bookings(edit board, scenario, previous, displaced)
+  displaced.filter(name => not board.has(name))
+}
+
+// Gives each of these ships its old position and arrival until its work is done, if its booking
+// was too short and there's room for that.
+fn lengthen_bookings(edit board: Board, scenario: Scenario, previous: Plan, names: [Text]) {
+  proved require board.is_sound(scenario), every name in names { previous.bookings.has(name) }
+  claim board.is_sound(scenario) and board.adds_to(old board)
+  claim board.now == old board.now and identical(board.fixed, old board.fixed)
+  claim every name: Text {
+    if board.has(name) { (old board).has(name) or names.has(name) }
+  }
+
+  claim if awaits_lengthening(scenario, previous, old board) {
+    awaits_lengthening(scenario, previous, board) and every name in names { board.has(name) }
+  }
+
+  for done, name in names {
+    invariant board.is_sound(scenario) and board.adds_to(old board)
+    invariant board.now == old board.now and identical(board.fixed, old board.fixed)
+    invariant every other: Text {
+      if board.has(other) { (old board).has(other) or names.has(other) }
+    }
+
+    invariant if awaits_lengthening(scenario, previous, old board) {
+      awaits_lengthening(scenario, previous, board)
+        and every seen in names[..done] { board.has(seen) }
+    }
+
+    was = previous.bookings[name]
+    proof is_too_short_if_left(scenario, previous, board, name)
+    minute = Minutes.of(was.arrival.minute + scenario.vessels[name].work_minutes()) else continue
+    if board.has(name) or minute <= was.departure.minute { continue }
+    longer = Booking { ..was, departure: Time { minute } }
+    proof longer_booking_stands(scenario, previous, board, name, longer)
+    _ = board.keep(scenario, name, longer)
+  }
 }
 
 fn check_reports(scenario: Scenario, previous: Plan, now: Time) fails ArrivalError {
