@@ -121,3 +121,19 @@ test "a ship whose usual position has no free room keeps its turn, before it goe
   expect moves(port, [late("A", "03:00")], 60) == [stay("A", "03:00"), stay("B", "07:01")]
   expect moves(port, [late("A", "03:00")], each(0, 59)) == [stay("A", "03:00", position: 110)]
 }
+
+// A and C float only until 07:00, and C's usual position is in the way of both the others.
+pub fn crowded_port() -> Scenario {
+  var port = port_with([("A", 110), ("C", 60)])
+  for edit prediction in port.tide[7..] { prediction.height = -1 }
+  for name in ["A", "C"] {
+    port.vessels[name].drafts = drafts_of([(0, 9.5), (1000, 9.5)])
+  }
+
+  port
+}
+
+test "a ship that can't jump the queue at its usual position tries as it would with none" {
+  expect make_plan(crowded_port())
+    == plan_of([stay("A", "02:00", position: 110), stay("C", "02:00"), stay("B", "06:01")])
+}
