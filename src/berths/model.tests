@@ -61,6 +61,11 @@ pub fn give_usual_positions(edit rng: Rng, edit port: Scenario) {
   }
 }
 
+pub fn without_usual_position(take port: Scenario, name: Text) -> Scenario {
+  port.vessels[name].usual_position = none
+  port
+}
+
 pub fn small_vessel(edit rng: Rng) -> Vessel {
   Vessel { ..random_vessel(edit rng), length: Metres(2 + rng.below(2)), bow_clearance: 0 }
 }

@@ -69,6 +69,18 @@ test "the model allows each plan, and agrees with each refusal" (seed: u64) {
   }
 }
 
+test "a ship that a plan refuses would also be refused with no usual position" (seed: u64) {
+  var rng = random.new(seed)
+  for _ in 0..20 {
+    var port = model.busy_port(edit rng)
+    model.give_usual_positions(edit rng, edit port)
+    plan = make_plan(port)
+    for name, _ in plan.refused {
+      expect make_plan(model.without_usual_position(port, name)) == plan
+    }
+  }
+}
+
 fn plan_of(bookings: [(Text, Booking)]) -> Plan { Plan { bookings: Map.of_pairs(bookings) } }
 
 fn late(vessel: Text, until: Minutes) -> Delay { :late(Late { vessel, until: at(until) }) }

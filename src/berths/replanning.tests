@@ -270,3 +270,13 @@ test "a ship that had a booking never loses it to one that had none" (seed: u64)
     }
   })
 }
+
+test "a ship that a replan refuses would also be refused with no usual position" (seed: u64) {
+  each_round(seed, round => {
+    for name, _ in round.plan.refused {
+      if round.port.vessels[name].usual_position is none { continue }
+      port = model.without_usual_position(round.port, name)
+      expect replan(port, round.previous, at(round.now), round.push) == round.plan
+    }
+  })
+}
