@@ -31,6 +31,7 @@
 14. A list in which one ship's stoppages overlap or run backwards is never accepted, and no other list
     is refused for its order.
 15. A ship that ties up late is never held past its booked departure, unless its work needs it.
+16. A ship is never refused if it would have been booked with no usual position.
 
 ## Other rules
 - The clearances that face each other add up, and all clearances stay within the quay.
@@ -76,9 +77,9 @@
 - A push may take room that a ship with no berth would have had.
 - A ship that finds no time at its usual position has no berth "in free room" when a push is weighed,
   even if there's room elsewhere. It takes that room only if it can't keep its turn.
-- A ship that jumps the queue has one try. That's at its usual position, if it could lie there with only
-  the ships that have arrived in its way. One that's moved aside for it goes to its own usual position
-  if any time is left there, and otherwise elsewhere.
+- A ship that jumps the queue tries just one berth at its usual position, and then one with none. Each is
+  the first that it could have with only the ships that have arrived in its way. One that's moved aside
+  for it goes to its own usual position if any time is left there, and otherwise elsewhere.
 - A ship that was placed elsewhere isn't brought back if a later move frees its usual position.
 - `changes` replaces control characters in a name, as `check` does, so each ship takes one line.
 - Stoppages apply in order, each to the schedule that the earlier ones left. The weight during one is

@@ -81,7 +81,9 @@ safe and free there, even if it could come sooner elsewhere.
 there's a safe berth for it. That happens if the position is off the quay, or is too shallow or taken
 until the tide data ends. Nothing is printed about it, so look at the plan if you're unsure of a mark.
 
-It reserves nothing, and doesn't change the order in which ships are served. A booking elsewhere is no
+A ship that fails to jump the queue at its usual position also gets the try that it would have with none.
+
+A usual position reserves nothing, and doesn't change the order in which ships are served. A booking elsewhere is no
 fault, so `check` passes it and a replan keeps it. A ship that keeps its turn or is pushed does so at
 its booked position.
 
@@ -247,7 +249,8 @@ can move others past any limit.
 - On those ports, against a plain model of pushing: which ships are ahead, where and when the delayed
   one goes, who is pushed and how far, whether it's worth it, and that a limit of 0 pushes nobody.
 - By examples and on random ports: that whole plans and replans use usual positions, how a push is
-  weighed against one, and that one changes none of the checker's findings.
+  weighed against one, that one never gets its own ship refused, and that one changes none of the
+  checker's findings.
 - Against a plain model: that a stoppage adds no more time, weight or draft than it has to, and that
   weights, times and heights go into the straight lines in the right units.
 - By examples: the order in which ships are served, jumping the queue, preferring shallow water,

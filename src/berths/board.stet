@@ -7,7 +7,9 @@ import ./plan { Booking, Plan, Refusal }
 import ./refusals { could_have, is_true_reason, refuses_truly }
 import ./safety
 import ./scenario { Scenario, Vessel }
-import ./search { Slot, explain_refusal, find_berth, find_time }
+import ./search {
+  Slot, explain_refusal, find_berth, find_earliest_berth, find_time, find_usual_berth,
+}
 import ./space { Footprint }
 import ./units { Minutes, PushLimit }
 
@@ -191,8 +193,8 @@ fn Board.retry(edit self, scenario: Scenario, edit refused: Map<Text, Refusal>, 
   has_changed
 }
 
-// Gives a ship the berth that it would have if it went first, provided that all the ships in its
-// way can go elsewhere. So nobody loses a berth by it, though some may wait longer.
+// Gives a ship the berth that it would have if it went first. If it can't have that at its usual
+// position, it gets the try that it would have with none.
 fn Board.make_room_for(edit self, scenario: Scenario, name: Text) -> Bool {
   proved require not @has(name), @is_sound(scenario)
   claim @is_sound(scenario) and (result or identical(self, old self))
@@ -203,8 +205,29 @@ fn Board.make_room_for(edit self, scenario: Scenario, name: Text) -> Bool {
     @has(other) == ((old self).has(other) or (result and other == name))
   }
 
+  vessel = scenario.vessels[name]
+  arrived = @footprints_of([])
+  usual = find_usual_berth(scenario, vessel, arrived, @now)
+  if usual is some(booking) and @jump_to(scenario, name, booking) { return true }
+  earliest = find_earliest_berth(scenario, vessel, arrived, @now) else return false
+  earliest != usual and @jump_to(scenario, name, earliest)
+}
+
+// Gives a ship this booking, provided that all the ships in its way can go elsewhere. So nobody
+// loses a berth by it, though some may wait longer.
+fn Board.jump_to(edit self, scenario: Scenario, name: Text, booking: Booking) -> Bool {
+  proved require not @has(name), @is_sound(scenario)
+  proved require scenario.vessels.get(name) is some(vessel)
+    and could_have(scenario, vessel, @now, booking)
+    and every _, ship in @fixed { not ship.footprint.overlaps(Footprint(vessel, booking)) }
+  claim @is_sound(scenario) and (result or identical(self, old self))
+  claim @adds_to(old self) or (old self).is_full_for(scenario, name)
+  claim every other: Text {
+    @has(other) == ((old self).has(other) or (result and other == name))
+  }
+
   var trial = Board { now: @now, fixed: @fixed }
-  if not trial.place(scenario, name) { return false }
+  trial.placed[name] = Placed(scenario.vessels[name], booking)
   wanted = trial.placed[name].footprint
 
   var displaced = List<Text>()

@@ -45,7 +45,8 @@ pub fn find_berth(
     else find_earliest_berth(scenario, vessel, taken, now)
 }
 
-fn find_usual_berth(
+// Returns the earliest allowed booking from `now` on at the ship's usual position, if it has one.
+pub fn find_usual_berth(
   scenario: Scenario,
   vessel: Vessel,
   taken: [Footprint],
@@ -62,7 +63,7 @@ fn find_usual_berth(
 }
 
 // Returns the earliest allowed booking from `now` on, if there's any.
-fn find_earliest_berth(
+pub fn find_earliest_berth(
   scenario: Scenario,
   vessel: Vessel,
   taken: [Footprint],
