@@ -3,7 +3,7 @@ import berths { Booking, Late, Minutes, Stoppage, Tide }
 import server/scenarios { CommandResult, run_command, write_file }
 import ./berths/samples { cargo_of, drafts_of, quay_of }
 import ./berths/turns { ship, stay }
-import ./berths/usual_positions { plain_bookings, port_with }
+import ./berths/usual_positions { crowded_port, plain_bookings, port_with }
 
 const port_file: Str = embed "../examples/scenario.json"
 const handmade_file: Str = embed "../examples/handmade.json"
@@ -575,5 +575,33 @@ test "a ship with a minute more of work just leaves a minute later" with scenari
     mended = run_with([stop("A", 100, 1)], command)
     expect mended.exit_code == 0
     expect stays(mended) == ["A 110 06T20:00 07T00:01"]
+  })
+}
+
+test "plan names a ship that's booked away from its usual position, and replan doesn't again"
+    with scenarios {
+  with_port(port_with([("A", 1100)]), [], () => {
+    planned = run_command("plan port")
+    expect planned.exit_code == 0
+    expect json.decode<Plan>(planned.stdout).bookings == Map.of_pairs(plain_bookings())
+    expect planned.stderr
+      == "berth: A is booked at 10.000 m, away from its usual position at 1100.000 m\n"
+
+    write_file("plan", planned.stdout)
+    expect replan_at("01:00", []) == CommandResult { stdout: planned.stdout }
+
+    write_file("port", json.encode(port_with([("A", 110)])))
+    expect run_command("plan port").stderr == ""
+  })
+}
+
+test "plan names a ship that jumped the queue away from its usual position" with scenarios {
+  with_port(crowded_port(), [], () => {
+    planned = run_command("plan port")
+    expect planned.exit_code == 0
+    expect stays(planned)
+      == ["C 10 06T02:00 06T06:00", "A 110 06T02:00 06T06:00", "B 10 06T06:01 06T10:01"]
+    expect planned.stderr
+      == "berth: C is booked at 10.000 m, away from its usual position at 60.000 m\n"
   })
 }
