@@ -1,6 +1,8 @@
 // These tests run the real main on a simulated machine.
 import berths { Booking, Late, Minutes, Stoppage, Tide }
+import random
 import server/scenarios { CommandResult, run_command, write_file }
+import ./berths/model
 import ./berths/samples { cargo_of, drafts_of, quay_of }
 import ./berths/turns { ship, stay }
 import ./berths/usual_positions { crowded_port, plain_bookings, port_with }
@@ -603,5 +605,50 @@ test "plan names a ship that jumped the queue away from its usual position" with
       == ["C 10 06T02:00 06T06:00", "A 110 06T02:00 06T06:00", "B 10 06T06:01 06T10:01"]
     expect planned.stderr
       == "berth: C is booked at 10.000 m, away from its usual position at 60.000 m\n"
+  })
+}
+
+// Standard error has a line for each refusal and each new or changed booking that's away from its
+// ship's usual position, and no other. Only a refusal shows in the exit code.
+fn expect_told(port: Scenario, previous: Plan, printed: CommandResult) -> Plan {
+  plan = json.decode<Plan>(printed.stdout)
+  var lines = plan.refused.map((name, refusal) => "berth: {name} is refused: {refusal.reason}")
+  for change in changes_between(previous, plan) {
+    if change.after is :booked(Booking { position, .. })
+        and port.vessels[change.vessel].usual_position is some(usual)
+        and usual != position {
+      lines.push(
+        "berth: {change.vessel} is booked at {position} m, away from its usual position at {usual} m"
+      )
+    }
+  }
+
+  expect printed.stderr.lines().map(line => copy line).sorted() == lines.sorted()
+  expect printed.exit_code == if plan.refused.is_empty() { 0 } else { 1 }
+  plan
+}
+
+test "each new or changed booking away from a usual position is named, and no other" (seed: u64)
+    with scenarios {
+  var rng = random.new(seed), port = model.queueing_port(edit rng)
+  model.give_usual_positions(edit rng, edit port)
+  with_tool(() => {
+    write_file("port", json.encode(port))
+    previous = expect_told(port, Plan { bookings: Map() }, run_command("plan port"))
+    write_file("plan", json.encode(previous))
+
+    port.vessels["new"] = model.small_vessel(edit rng)
+    model.give_usual_positions(edit rng, edit port)
+    write_file("port", json.encode(port))
+    now = Time { minute: rng.below(10) }
+    mended = run_with(
+      model.random_delays(edit rng, port),
+      "replan port plan --now {now} --push {each(0, 20)}",
+    )
+    if mended.exit_code == no_safe_plan {
+      expect mended.stdout == "" and not mended.stderr.contains("usual position")
+    } else {
+      _ = expect_told(port, previous, mended)
+    }
   })
 }
