@@ -1,12 +1,7 @@
 # Notes
 
 ## Open questions about the spec
-- **What if a ship can't have its usual position at any time?** It may be off the quay, too shallow, or
-  taken until the tide data ends. The ticket says that the planner always chooses it, but rule 5
-  forbids refusing a ship that has a safe berth left. So the ship is then placed as if it had no usual
-  position, and nothing is printed about that. The alternative is to change rule 5, and refuse it.
-- **May a ship jump the queue to get its usual position?** Not if there's free room for it elsewhere,
-  since the position reserves nothing. The alternative is to move the others first, if they all can.
+None.
 
 ## Rules that must always hold
 1. Two ships that are there at the same time never overlap, clearances included.
@@ -32,6 +27,7 @@
     is refused for its order.
 15. A ship that ties up late is never held past its booked departure, unless its work needs it.
 16. A ship is never refused if it would have been booked with no usual position.
+17. No ship gets a new or changed booking away from its usual position without the command saying so.
 
 ## Other rules
 - The clearances that face each other add up, and all clearances stay within the quay.
@@ -75,13 +71,16 @@
 - A delayed ship that keeps its turn stays for as long as its work, even if a handmade booking was
   longer.
 - A push may take room that a ship with no berth would have had.
+- A ship with no time at its usual position goes elsewhere, and doesn't jump the queue while there's
+  free room.
 - A ship that finds no time at its usual position has no berth "in free room" when a push is weighed,
   even if there's room elsewhere. It takes that room only if it can't keep its turn.
 - A ship that jumps the queue tries just one berth at its usual position, and then one with none. Each is
   the first that it could have with only the ships that have arrived in its way. One that's moved aside
   for it goes to its own usual position if any time is left there, and otherwise elsewhere.
 - A ship that was placed elsewhere isn't brought back if a later move frees its usual position.
-- `changes` replaces control characters in a name, as `check` does, so each ship takes one line.
+- `changes`, `check` and the lines on standard error replace control characters in a name, so each
+  ship takes one line.
 - Stoppages apply in order, each to the schedule that the earlier ones left. The weight during one is
   rounded up to a kilogram. If that changes it, and the ship's draft table falls anywhere as the
   weight rises, the table is deepened by its steepest fall per kilogram: 1 mm for a real ship. The

@@ -79,9 +79,14 @@ safe and free there, even if it could come sooner elsewhere.
 
 **If there's no such minute, it's placed like any other ship,** since a ship is never refused while
 there's a safe berth for it. That happens if the position is off the quay, or is too shallow or taken
-until the tide data ends. Nothing is printed about it, so look at the plan if you're unsure of a mark.
+until the tide data ends. It doesn't jump the queue while there's free room elsewhere. One that fails to
+jump the queue at its usual position also gets the try that it would have with none.
 
-A ship that fails to jump the queue at its usual position also gets the try that it would have with none.
+For each ship that's booked away from its usual position, the command prints a line on standard error.
+`replan` does so only for bookings that are new or changed, even if just in their times. These lines
+change neither the plan nor the exit code.
+
+    berth: A is booked at 10.000 m, away from its usual position at 1100.000 m
 
 A usual position reserves nothing, and doesn't change the order in which ships are served. A booking elsewhere is no
 fault, so `check` passes it and a replan keeps it. A ship that keeps its turn or is pushed does so at
@@ -251,6 +256,8 @@ can move others past any limit.
 - By examples and on random ports: that whole plans and replans use usual positions, how a push is
   weighed against one, that one never gets its own ship refused, and that one changes none of the
   checker's findings.
+- By examples and on random ports: that the command names each new or changed booking away from a
+  usual position, and no other.
 - Against a plain model: that a stoppage adds no more time, weight or draft than it has to, and that
   weights, times and heights go into the straight lines in the right units.
 - By examples: the order in which ships are served, jumping the queue, preferring shallow water,

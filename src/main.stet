@@ -79,9 +79,18 @@ fn print(text: Str) {
   io.write_stdout("{text}\n") catch e { fail Failure.lost_output("output was lost: {e}") }
 }
 
-fn print_plan(plan: Plan) -> u8 {
+fn print_plan(scenario: Scenario, previous: Plan, plan: Plan) -> u8 {
   print(json.pretty(json.encode(plan)))
   for name, refusal in plan.refused { complain("{name} is refused: {refusal.reason}") }
+  for name, booking in plan.bookings {
+    usual = scenario.vessels[name].usual_position else continue
+    if booking.position != usual and previous.bookings.get(name) != booking {
+      complain(
+        "{name} is booked at {booking.position} m, away from its usual position at {usual} m"
+      )
+    }
+  }
+
   if plan.refused.is_empty() { 0 } else { needs_attention }
 }
 
@@ -90,7 +99,7 @@ fn plan_afresh(scenario: Scenario) -> u8 {
     fail Failure.bad_input("{e}: use `replan`, with the plan that booked it")
   }
 
-  print_plan(plan)
+  print_plan(scenario, Plan { bookings: Map() }, plan)
 }
 
 fn check(scenario: Scenario, plan: Plan) -> u8 {
@@ -116,7 +125,7 @@ fn mend(scenario: Scenario, previous: Plan, options: Replan) -> u8 {
     }
   }
 
-  print_plan(plan)
+  print_plan(scenario, previous, plan)
 }
 
 fn print_changes(before: Plan, after: Plan) -> u8 {
