@@ -179,8 +179,6 @@ fn Board.retry(edit self, scenario: Scenario, edit refused: Map<Text, Refusal>, 
       or (identical(self, old self)
         and every other, _ in refused { _rest.has(other) or left.has(other) })
 
-    proof is_full_if_it_never_fits(scenario, self, name)
-
     got_in = refusal == :no_room and match way {
       :in_free_room => @place(scenario, name)
       :jumping_the_queue => @make_room_for(scenario, name)

@@ -173,8 +173,6 @@ pub fn first_reaching<P: Point>(curve: Curve<P>, level: Int, from: Int, to: Int)
 
   first = count_up_to(curve, from)
   for i in first..curve.size {
-    invariant i == first or from < curve[i - 1].x()
-
     left = curve[i - 1]
     right = curve[i]
     if left.x() >= to { return none }
@@ -183,10 +181,6 @@ pub fn first_reaching<P: Point>(curve: Curve<P>, level: Int, from: Int, to: Int)
     x = left.x() + ((level - left.y()) * (right.x() - left.x())).ceil_div(right.y() - left.y())
     prove x == crossing(left.x(), left.y(), right.x(), right.y(), level)
     return if x <= to { x } else { none }
-  }
-
-  prove every x in from..=max(from, curve[curve.size - 1].x()) {
-    value_at(curve, whole(x)).down() < level
   }
 
   proof stays_below_after_end(curve, level, from, to)

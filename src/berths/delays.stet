@@ -104,6 +104,7 @@ fn check_order(delays: [Delay]) fails DelayError {
 
   var resumes_at = Map<Text, Int>()
   for done, delay in delays {
+    // The stoppages so far are in order, and `resumes_at` has the latest end of each ship's.
     invariant every name: Text { stops_in_order(delays[..done], name) }
     invariant every seen in delays[..done] {
       if seen is :stoppage(stoppage) and stoppage.minutes > 0 {

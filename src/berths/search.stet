@@ -86,6 +86,8 @@ pub fn find_earliest_berth(
   while arrival <= latest {
     invariant arrival >= first_arrival(scenario, vessel, now) and 0 <= seen <= coming.size
     invariant none_before(scenario, vessel, taken, now, arrival)
+
+    // Only ships that come before this stay would end are counted as present.
     invariant every ship in present {
       taken.has(ship) and ship.arrival <= arrival + vessel.work_minutes()
     }
@@ -159,8 +161,9 @@ fn book_shallowest(scenario: Scenario, vessel: Vessel, spots: [Spot], arrival: M
   departure = arrival + vessel.work_minutes()
   var first = 0, enough = spots.size - 1
   while first < enough {
-    // The spot at `enough` will do, and none before `first` will.
     invariant 0 <= first <= enough < spots.size
+
+    // The spot at `enough` will do, and none before `first` will.
     invariant clears_work(scenario, vessel, arrival, spots[enough].depth)
     invariant every i in 0..first { not clears_work(scenario, vessel, arrival, spots[i].depth) }
 

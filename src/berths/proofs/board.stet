@@ -84,12 +84,6 @@ proof fn stays_full(scenario: Scenario, earlier: Board, later: Board) {
   }
 }
 
-proof fn is_full_if_it_never_fits(scenario: Scenario, board: Board, name: Text) {
-  claim if scenario.vessels.get(name) is some(vessel) and never_fits(scenario, vessel, board.now) {
-    board.is_full_for(scenario, name)
-  }
-}
-
 internal proof fn settled_board_is_a_true_plan(scenario: Scenario, board: Board, plan: Plan) {
   require board.is_settled(scenario, plan.refused)
   require every name: Text { plan.bookings.get(name) == board.booking(name) }

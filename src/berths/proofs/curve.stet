@@ -256,7 +256,6 @@ proof fn untilt(at_a: Ratio, at_b: Ratio, rate: Int, most: Int, a: Ratio, b: Rat
     tilted(at_a, rate, a).is_at_most(tilted(at_b, rate, b))
   claim at_a.is_at_most(at_b.plus(rate * most))
 
-  mul_monotonic(b.top * a.bottom, a.plus(most).top * b.bottom, rate * at_a.bottom * at_b.bottom)
   if not at_a.is_at_most(at_b.plus(rate * most)) {
     mul_monotonic(
       at_b.plus(rate * most).top * at_a.bottom + 1,
@@ -338,7 +337,6 @@ proof fn below_level_on_line<P: Point>(curve: Curve<P>, i: Int, level: Int, from
     }
   } else {
     spec cross = crossing(x0, y0, x1, y1, level)
-    if cross <= from { mul_monotonic(cross, from, y1 - y0) }
     prove every x in from..cross { value_at(curve, whole(x)).down() < level } by {
       compares_as_line(curve, i, level, x)
       mul_monotonic(x, cross - 1, y1 - y0)

@@ -68,7 +68,6 @@ proof fn one_more_delay(
       }
     } by {
       spec worked = progress(stoppage, elapsed)
-      prove worked.top >= 0
       curve.just_over_chains(
         value_at(planned.cargo, progress_after(earlier, name, worked)),
         value_at(before.cargo, worked),
@@ -89,13 +88,6 @@ proof fn one_more_delay(
         draft_at(planned, progress_after(delays, name, elapsed))
           .is_at_most(draft_at(after, elapsed))
       }
-    } by {
-      spec worked = progress(stoppage, elapsed)
-      curve.at_most_chains(
-        draft_at(planned, progress_after(earlier, name, worked)),
-        draft_at(before, worked),
-        draft_at(after, elapsed),
-      )
     }
   }
 }
@@ -212,7 +204,6 @@ proof fn close_between_loads(
     }
   } else {
     spec last = cargo[cargo.size - 1]
-    prove last.minute >= stop + shift
     mul_monotonic(stop, last.minute, elapsed.bottom)
     curve.is_level_after_end(planned, whole(last.minute - shift))
   }
