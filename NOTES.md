@@ -26,7 +26,7 @@ None.
 14. A list in which one ship's stoppages overlap or run backwards is never accepted, and no other list
     is refused for its order.
 15. A ship that ties up late is never held past its booked departure, unless its work needs it.
-16. A ship is never refused if it would have been booked with no usual position.
+16. A ship is never refused if it would have been booked without its own usual position.
 17. No ship gets a new or changed booking away from its usual position without the command saying so.
 
 ## Other rules
@@ -47,8 +47,8 @@ None.
 - A check doesn't question a plan's refusals, except that a ship reported `arrived` can't be refused.
 - A check holds a ship that's reported `arrived` to its time, but takes the plan's word for its place.
 - In a replan, a ship has arrived if it's reported `arrived`. So has any other that's booked at or
-  before `now`, unless its earliest arrival is now after that booking. With no report, it's taken to have
-  tied up on time.
+  before `now`, unless its earliest arrival is now after that booking. With no report, it's taken to
+  have tied up on time.
 - A replan fails if a ship that has arrived isn't safe, even one that has since left. If an `arrived`
   is bad input as well, that's what is reported.
 - `arrived` has no position, so the ship is taken to lie where the plan that's passed in has it. If it

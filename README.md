@@ -88,9 +88,9 @@ change neither the plan nor the exit code.
 
     berth: A is booked at 10.000 m, away from its usual position at 1100.000 m
 
-A usual position reserves nothing, and doesn't change the order in which ships are served. A booking elsewhere is no
-fault, so `check` passes it and a replan keeps it. A ship that keeps its turn or is pushed does so at
-its booked position.
+A usual position reserves nothing, and doesn't change the order in which ships are served. A booking
+elsewhere is no fault, so `check` passes it and a replan keeps it. A ship that keeps its turn, is pushed
+or has its booking lengthened does so at its booked position.
 
 ## Pushing
 A ship that loses its booking in a replan takes the first free room, which may be a day later. With
@@ -171,9 +171,9 @@ Ships are served in the order that they can arrive. Each gets its earliest safe 
 jumps the queue if all the ships in its way can go elsewhere. That's a good plan, but not always the
 one that fits the most ships.
 
-A year of six-minute tides and 4,000 ships takes about 3 seconds. Replanning 400 delays there with a
-very large `--push` takes about 7. With a random usual position for every ship, some 400 no longer
-fit, and each of those commands takes nearly a minute.
+A year of six-minute tides and 4,000 ships takes about 3 seconds. Replanning 400 stoppages there with a
+very large `--push` takes about 13. With a random usual position for every ship, some 400 no longer
+fit, and each of those commands takes about a minute.
 
 ## How sure it is
 The proofs are of the library, for any scenario and for calls that return. They know only of the
