@@ -12,22 +12,20 @@ None.
 4. No ship comes before it can, unless it's reported to have, or leaves before its cargo work is done.
 5. No ship is forgotten. Each gets a berth, or is refused with a true reason, and only if there's
    no safe berth left for it.
-6. Replanning never moves a ship that has arrived, as defined below, and never books another in the
-   past.
-7. No delay makes a ship seem to have less draft than it will.
-8. A ship that's reported `arrived` is never moved or given another arrival time, and no other ship is
-   sent into it.
-9. Pushing never takes a ship past its limit, brings it earlier, moves it along the quay or costs it
-   its berth.
-10. With any `--push`, a plan that nothing has disturbed comes back unchanged.
-11. `changes` names every ship whose booking or refusal differs, and no other.
-12. A ship is never sent away from its usual position just so that it can come sooner.
-13. A usual position changes no answer of `check`.
-14. A list in which one ship's stoppages overlap or run backwards is never accepted, and no other list
-    is refused for its order.
-15. A ship that ties up late is never held past its booked departure, unless its work needs it.
-16. A ship is never refused if it would have been booked without its own usual position.
-17. No ship gets a new or changed booking away from its usual position without the command saying so.
+6. A ship that has arrived, as README.md defines it, is never moved or given another arrival time, and
+   no other ship is sent into it. Replanning never books any other ship in the past.
+7. A ship that ties up late is never held past its booked departure, unless its work needs it.
+8. No delay makes a ship seem to have less draft than it will.
+9. A list in which one ship's stoppages overlap or run backwards is never accepted, and no other list
+   is refused for its order.
+10. Replanning a plan that nothing has disturbed changes no booking, with any `--push`. A refusal's
+    reason can change, since it only counts the time from `now`.
+11. Pushing never takes a ship past its limit, brings it earlier, moves it along the quay or costs it
+    its berth.
+12. A ship is never sent away from its usual position just so that it can come sooner, and is never
+    refused if it would have been booked with none.
+13. No ship gets a new or changed booking away from its usual position without the command saying so.
+14. `changes` names every ship whose booking or refusal differs, and no other.
 
 ## Other rules
 - The clearances that face each other add up, and all clearances stay within the quay.
@@ -43,16 +41,10 @@ None.
   their bookings in a replan go in the order of those bookings, and those that are moved aside for
   another ship go in the order that they were placed.
 - The command refuses an option that's given twice.
-- A plan doesn't record its delays, so a command that isn't given them judges the undelayed ships.
-- A check doesn't question a plan's refusals, except that a ship reported `arrived` can't be refused.
-- A check holds a ship that's reported `arrived` to its time, but takes the plan's word for its place.
-- In a replan, a ship has arrived if it's reported `arrived`. So has any other that's booked at or
-  before `now`, unless its earliest arrival is now after that booking. With no report, it's taken to
-  have tied up on time.
 - A replan fails if a ship that has arrived isn't safe, even one that has since left. If an `arrived`
   is bad input as well, that's what is reported.
-- `arrived` has no position, so the ship is taken to lie where the plan that's passed in has it. If it
-  lies elsewhere, replan from the plan that it followed.
+- `arrived` has no position, so `check` and `replan` take the word of the plan that's passed in. If the
+  ship lies elsewhere, replan from the plan that it followed.
 - A replan fails if a ship that has tied up clashes with one that's only taken to have arrived, since
   the other may really be there. If it isn't, report it `late`.
 - The command only takes arrivals from the delays, and not from a scenario file.
@@ -68,20 +60,11 @@ None.
   keeps its new position, and its own wait counts toward its limit.
 - A ship that finds no berth in its turn gets any room that later pushes open, before it jumps the
   queue.
-- A delayed ship that keeps its turn stays for as long as its work, even if a handmade booking was
-  longer.
-- A push may take room that a ship with no berth would have had.
-- A ship with no time at its usual position goes elsewhere, and doesn't jump the queue while there's
-  free room.
-- A ship that finds no time at its usual position has no berth "in free room" when a push is weighed,
-  even if there's room elsewhere. It takes that room only if it can't keep its turn.
-- A ship that jumps the queue tries just one berth at its usual position, and then one with none. Each is
-  the first that it could have with only the ships that have arrived in its way. One that's moved aside
-  for it goes to its own usual position if any time is left there, and otherwise elsewhere.
+- Each berth that a ship tries when it jumps the queue is the first that it could have with only the
+  ships that have arrived in its way. It tries just one at its usual position, and one with none.
 - A ship that was placed elsewhere isn't brought back if a later move frees its usual position.
 - `changes`, `check` and the lines on standard error replace control characters in a name, so each
   ship takes one line.
-- Stoppages apply in order, each to the schedule that the earlier ones left. The weight during one is
-  rounded up to a kilogram. If that changes it, and the ship's draft table falls anywhere as the
-  weight rises, the table is deepened by its steepest fall per kilogram: 1 mm for a real ship. The
-  delay is refused if that takes a draft over 1,000 km.
+- The weight during a stoppage is rounded up to a kilogram. If that changes it, and the ship's draft
+  table falls anywhere as the weight rises, the table is deepened by its steepest fall per kilogram:
+  1 mm for a real ship. The delay is refused if that takes a draft over 1,000 km.
