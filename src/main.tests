@@ -1,5 +1,5 @@
 // These tests run the real main on a simulated machine.
-import berths { Booking, Late, Minutes, Stoppage, Tide }
+import berths { Booking, Late, Minutes, Refusal, Stoppage, Tide }
 import random
 import server/scenarios { CommandResult, run_command, write_file }
 import ./berths/model
@@ -650,5 +650,118 @@ test "each new or changed booking away from a usual position is named, and no ot
     } else {
       _ = expect_told(port, previous, mended)
     }
+  })
+}
+
+// Replans the plan that has A and B side by side from 02:00, and C after A.
+fn with_plain_plan(scene: fn()) { with_port(port_with([]), plain_bookings(), scene) }
+
+test "ships that have left block a replan once their tide is dropped, until they're taken out"
+    with scenarios {
+  var port = port_with([])
+  port.tide = copy port.tide[6..]
+  with_port(port, plain_bookings(), () => {
+    expect replan_at("07:00", []) == no_plan_because([
+      "A stays at a time that the tide data doesn't cover",
+      "B stays at a time that the tide data doesn't cover",
+    ])
+
+    write_file("port", json.encode(Scenario { ..port_with([], ["C"]), tide: port.tide }))
+    mended = replan_at("07:00", [])
+    expect mended.exit_code == 0
+    expect json.decode<Plan>(mended.stdout) == Plan { bookings: Map.of_pairs([stay("C", "06:01")]) }
+  })
+}
+
+fn no_plan_because(findings: [Str]) -> CommandResult {
+  var stderr = "berth: no plan is safe, because of ships that have already arrived\n"
+  for finding in findings { stderr.add("berth: {finding}\n") }
+  CommandResult { exit_code: 4, stderr }
+}
+
+test "a ship that's only taken to have arrived can block a replan, until it's reported late"
+    with scenarios {
+  overrun = stop("A", 60, 60)
+  with_plain_plan(() => {
+    expect replan_at("06:10", [overrun]) == no_plan_because(["C overlaps A, clearances included"])
+
+    mended = replan_at("06:10", [overrun, late("C", "06:10")])
+    expect mended.exit_code == 0
+    expect stays(mended)
+      == ["A 10 06T02:00 06T07:00", "B 110 06T02:00 06T06:00", "C 110 06T06:10 06T10:10"]
+  })
+}
+
+test "correcting a stoppage shortens the stay only in a replan from the older plan" with scenarios {
+  with_plain_plan(() => {
+    mistyped = replan_at("03:00", [stop("A", 60, 600)])
+    expect stays(mistyped)
+      == ["A 10 06T02:00 06T16:00", "B 110 06T02:00 06T06:00", "C 110 06T06:01 06T10:01"]
+    expect stays(replan_at("03:00", [stop("A", 60, 60)]))
+      == ["A 10 06T02:00 06T07:00", "B 110 06T02:00 06T06:00", "C 110 06T06:01 06T10:01"]
+
+    write_file("plan", mistyped.stdout)
+    expect replan_at("03:00", [stop("A", 60, 60)]) == mistyped
+  })
+}
+
+test "a ship that never came has to be taken out of both the scenario and the plan" with scenarios {
+  others = Plan { bookings: Map.of_pairs(plain_bookings()[1..]) }
+  with_port(port_with([], ["B", "C"]), plain_bookings(), () => {
+    expect replan_at("03:00", []) == no_plan_because(["A isn't in the scenario"])
+
+    write_file("plan", json.encode(others))
+    mended = replan_at("03:00", [])
+    expect mended.exit_code == 0 and json.decode<Plan>(mended.stdout) == others
+  })
+}
+
+test "a refusal's reason can change with no delay, as the tide data runs out" with scenarios {
+  var port = port_with([], ["A"])
+  port.vessels["A"].drafts = drafts_of([(0, 12), (1000, 12)])
+  (time, reason) = each(("20:00", Refusal.too_deep), ("20:01", Refusal.beyond_tide_data))
+  with_port(port, [], () => {
+    write_file("plan", `{"bookings": {}, "refused": {"A": "too_deep"}}`)
+    mended = run_command("replan port plan --now 2027-01-07T{time}:00Z")
+    expect mended.exit_code == 1
+    expect json.decode<Plan>(mended.stdout).refused == Map.of_pairs([("A", reason)])
+  })
+}
+
+test "a push may take the room that a new ship would have had" with scenarios {
+  var port = Scenario { ..port_with([]), quay: quay_of([(0, 100, 10)]) }
+  port.tide = copy port.tide[..=15]
+  command = "replan port plan --now 2027-01-06T01:00:00Z"
+  with_port(port, [stay("A", "02:00"), stay("B", "06:01")], () => {
+    unpushed = run_with([late("A", "03:00")], command)
+    expect unpushed.exit_code == 0
+    expect stays(unpushed)
+      == ["C 10 06T02:00 06T06:00", "B 10 06T06:01 06T10:01", "A 10 06T10:02 06T14:02"]
+
+    pushed = run_with([late("A", "03:00")], "{command} --push 60")
+    expect pushed.exit_code == 1
+    expect stays(pushed) == ["A 10 06T03:00 06T07:00", "B 10 06T07:01 06T11:01"]
+    expect json.decode<Plan>(pushed.stdout).refused == Map.of_pairs([("C", :no_room)])
+  })
+}
+
+test "replan names a ship away from its usual position if only its departure changes"
+    with scenarios {
+  with_port(port_with([("B", 10)]), plain_bookings(), () => {
+    mended = replan_at("01:00", [stop("B", 60, 30)])
+    expect mended.exit_code == 0
+    expect stays(mended)
+      == ["A 10 06T02:00 06T06:00", "B 110 06T02:00 06T06:30", "C 10 06T06:01 06T10:01"]
+    expect mended.stderr
+      == "berth: B is booked at 110.000 m, away from its usual position at 10.000 m\n"
+  })
+}
+
+test "check takes a plan's refusals on trust" with scenarios {
+  with_port(port_with([]), [], () => {
+    refused = Map<Text, Refusal>.of_pairs([("A", :too_long), ("B", :too_long), ("C", :too_long)])
+    write_file("plan", json.encode(Plan { bookings: Map(), refused }))
+    expect run_command("check port plan")
+      == CommandResult { stdout: "The plan is safe: 0 booked, 3 refused.\n" }
   })
 }
