@@ -1,5 +1,6 @@
-// What a replan has to leave alone. These definitions are for claims alone, and share no code with
-// the planner.
+// What a replan owes to the old plan: the ships that have arrived stay, undisturbed bookings stand,
+// and lengthening and pushing change a booking only so far. These definitions are for claims alone,
+// and share no code with the planner.
 
 import ./allowed { is_allowed_alone }
 import ./plan { Booking, Plan }
