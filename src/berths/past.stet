@@ -2,7 +2,7 @@
 // and lengthening and pushing change a booking only so far. These definitions are for claims alone,
 // and share no code with the planner.
 
-import ./allowed { is_allowed_alone }
+import ./allowed { is_allowed, is_allowed_alone }
 import ./plan { Booking, Plan }
 import ./safety { are_apart }
 import ./scenario { Scenario, Vessel }
@@ -164,6 +164,22 @@ pub spec fn is_undisturbed(
     }
 }
 
+// Each ship whose booking is undisturbed still has a berth, though it may have been moved.
+pub spec fn keeps_undisturbed(
+  scenario: Scenario,
+  previous: Plan,
+  bookings: Map<Text, Booking>,
+  now: Time,
+) -> Bool {
+  every name, was in previous.bookings {
+    if is_undisturbed(scenario, previous, now, name, was) { bookings.has(name) }
+  }
+}
+
+pub spec fn no_ship_is_new(scenario: Scenario, previous: Plan) -> Bool {
+  every name, _ in scenario.vessels { previous.bookings.has(name) or previous.refused.has(name) }
+}
+
 // The same place and arrival, until the booked departure or the end of the work if that's later.
 pub spec fn lengthened(scenario: Scenario, name: Text, was: Booking) -> Booking? {
   vessel = try scenario.vessels.get(name)
@@ -186,6 +202,23 @@ pub spec fn only_needs_lengthening(scenario: Scenario, previous: Plan) -> Bool {
         }
       }
   }
+}
+
+// No ship is moved or called in at another time, and none stays longer but to finish its work.
+pub spec fn only_lengthens(
+  scenario: Scenario,
+  previous: Plan,
+  bookings: Map<Text, Booking>,
+) -> Bool {
+  every name, was in previous.bookings { bookings.get(name) == lengthened(scenario, name, was) }
+}
+
+// So what `replan` claims of lengthening also says that, if the old bookings are all still allowed
+// and no ship is new, none of them changes.
+pub proof fn allowed_bookings_need_no_change(scenario: Scenario, previous: Plan) {
+  require is_allowed(scenario, previous.bookings)
+  claim only_needs_lengthening(scenario, previous)
+  claim every name, was in previous.bookings { lengthened(scenario, name, was) == was }
 }
 
 // All that pushing may do to the booking that a ship holds: put it back, in the same place and for

@@ -7,13 +7,13 @@ import ./checker { Finding, check_bookings, check_plan }
 import ./curve
 import ./past {
   are_reports_possible, has_arrived, holds_no_late_ship, invents_no_past, is_undisturbed,
-  keeps_arrived, lengthened, only_needs_lengthening, respects_reports, sends_none_into_a_ship,
-  stays_on,
+  keeps_arrived, keeps_undisturbed, lengthened, no_ship_is_new, only_lengthens,
+  only_needs_lengthening, respects_reports, sends_none_into_a_ship, stays_on,
 }
 import ./plan { Booking, Plan, Refusal }
-import ./refusals { refuses_truly }
+import ./refusals { forgets_no_ship, refuses_truly }
 import ./safety { is_safe }
-import ./scenario { Scenario }
+import ./scenario { Scenario, Vessel }
 import ./units { Minutes, PushLimit, Time }
 
 part arrivals, keeping, replanning, proofs/planner
@@ -34,10 +34,7 @@ pub ArrivalError is Shown {
 pub fn make_plan(scenario: Scenario) -> Plan fails ArrivalError {
   claim succeeds == every _, vessel in scenario.vessels { vessel.arrived is none }
   claim if succeeds { is_safe(scenario, result.bookings) }
-  claim if succeeds {
-    every name, _ in scenario.vessels { result.bookings.has(name) != result.refused.has(name) }
-  }
-
+  claim if succeeds { forgets_no_ship(scenario, result) }
   claim if succeeds { refuses_truly(scenario, result, 0) }
 
   for name, vessel in scenario.vessels {
@@ -55,7 +52,7 @@ fn checked(scenario: Scenario, board: Board, refused: Map<Text, Refusal>) -> Pla
   proved require board.is_settled(scenario, refused)
   proved require every name, _ in scenario.vessels { board.has(name) or refused.has(name) }
   claim is_safe(scenario, result.bookings)
-  claim every name, _ in scenario.vessels { result.bookings.has(name) != result.refused.has(name) }
+  claim forgets_no_ship(scenario, result)
   claim refuses_truly(scenario, result, board.now)
   claim every name: Text { result.bookings.get(name) == board.booking(name) }
 

@@ -6,6 +6,11 @@ import ./safety { are_apart }
 import ./scenario { Scenario, Vessel }
 import ./units { Minutes }
 
+// Each ship is either booked or refused, and not both.
+pub spec fn forgets_no_ship(scenario: Scenario, plan: Plan) -> Bool {
+  every name, _ in scenario.vessels { plan.bookings.has(name) != plan.refused.has(name) }
+}
+
 pub spec fn refuses_truly(scenario: Scenario, plan: Plan, now: Minutes) -> Bool {
   every name, refusal in plan.refused {
     scenario.vessels.get(name) is some(vessel)

@@ -12,12 +12,12 @@ part of planner
 // `push` minutes from their arrivals in the previous plan.
 pub fn replan(scenario: Scenario, previous: Plan, now: Time, push: PushLimit) -> Plan
     fails UnsafeAlongside | ArrivalError {
+  // The new plan is as sound as a fresh one.
   claim if succeeds { is_safe(scenario, result.bookings) }
-  claim if succeeds {
-    every name, _ in scenario.vessels { result.bookings.has(name) != result.refused.has(name) }
-  }
-
+  claim if succeeds { forgets_no_ship(scenario, result) }
   claim if succeeds { refuses_truly(scenario, result, now.minute) }
+
+  // It leaves the past alone.
   claim if succeeds { keeps_arrived(scenario, previous, result.bookings, now) }
   claim if succeeds { respects_reports(scenario, previous, result.bookings) }
   claim if succeeds { holds_no_late_ship(scenario, previous, result.bookings) }
@@ -26,36 +26,17 @@ pub fn replan(scenario: Scenario, previous: Plan, now: Time, push: PushLimit) ->
     sends_none_into_a_ship(scenario, previous, result.bookings, now)
   }
 
-  claim if succeeds {
-    every name, was in previous.bookings {
-      if is_undisturbed(scenario, previous, now, name, was) { result.bookings.has(name) }
-    }
-  }
-
-  // If the old bookings are all still allowed, and no ship is new, none of them changes.
-  claim if succeeds
-      and is_allowed(scenario, previous.bookings)
-      and every name, _ in scenario.vessels {
-        previous.bookings.has(name) or previous.refused.has(name)
-      } {
-    every name, was in previous.bookings { result.bookings.get(name) == was }
-  }
-
-  // Nor is a ship moved or called in at another time, if each can finish its work where it's
-  // booked.
+  // It spares the bookings that no delay has touched.
+  claim if succeeds { keeps_undisturbed(scenario, previous, result.bookings, now) }
   claim if succeeds
       and only_needs_lengthening(scenario, previous)
-      and every name, _ in scenario.vessels {
-        previous.bookings.has(name) or previous.refused.has(name)
-      } {
-    every name, was in previous.bookings {
-      result.bookings.get(name) == lengthened(scenario, name, was)
-    }
+      and no_ship_is_new(scenario, previous) {
+    only_lengthens(scenario, previous, result.bookings)
   }
 
+  // It fails for a report that can't be true, and otherwise only if no plan at all could leave the
+  // ships that have arrived where they are.
   claim (fails ArrivalError(_)) == not are_reports_possible(scenario, previous, now)
-
-  // Otherwise it only gives up if no plan at all could leave those ships where they are.
   claim every bookings: Map<Text, Booking> {
     if are_reports_possible(scenario, previous, now)
         and is_allowed(scenario, bookings)
@@ -72,12 +53,9 @@ pub fn replan(scenario: Scenario, previous: Plan, now: Time, push: PushLimit) ->
   var board = Board(scenario, arrived, now.minute)
   displaced = keep_bookings(edit board, scenario, previous, now)
 
-  proof allowed_bookings_are_undisturbed(scenario, previous, now)
-
   // Room is made for these before any new ship is placed, or it could take the room that's needed.
   var refused = Map<Text, Refusal>()
   spec kept = board
-  prove if is_allowed(scenario, previous.bookings) { displaced.is_empty() }
   queue = by_earliest_arrival(scenario, displaced)
   if push > 0 { board.keep_turns(scenario, previous, queue, push) }
   board.place_all(scenario, queue, edit refused)

@@ -53,12 +53,6 @@ proof fn undisturbed_booking_stands(
   }
 }
 
-proof fn allowed_bookings_are_undisturbed(scenario: Scenario, previous: Plan, now: Time) {
-  claim if is_allowed(scenario, previous.bookings) {
-    every name, was in previous.bookings { is_undisturbed(scenario, previous, now, name, was) }
-  }
-}
-
 // Every booking can be lengthened. Each ship on the board has that booking, and each other one is
 // yet to come and has a booking that's too short.
 spec fn awaits_lengthening(scenario: Scenario, previous: Plan, board: Board) -> Bool {
