@@ -93,6 +93,31 @@ internal fn Board.keep(edit self, scenario: Scenario, name: Text, booking: Booki
   true
 }
 
+// Places the ships in the order given, and then lets those that found no room jump the queue.
+internal fn Board.serve(
+  edit self,
+  scenario: Scenario,
+  queue: [Text],
+  edit refused: Map<Text, Refusal>,
+) {
+  proved require @is_settled(scenario, refused)
+  claim @is_settled(scenario, refused)
+  claim if queue.is_empty() { identical(self, old self) }
+  claim every name: Text {
+    (@has(name) or refused.has(name))
+      == ((old self).has(name) or (old refused).has(name) or queue.has(name))
+  }
+
+  claim every name: Text {
+    if (old self).has(name) { @has(name) }
+  }
+
+  // With nobody to place, the ships that were refused earlier would only try again in vain.
+  if queue.is_empty() { return }
+  @place_all(scenario, queue, edit refused)
+  @make_room(scenario, edit refused)
+}
+
 // Places the ships in the order given, and refuses those that it can't. A ship that has been dealt
 // with already is passed over.
 internal fn Board.place_all(
@@ -123,7 +148,7 @@ internal fn Board.place_all(
 }
 
 // Moves placed ships to let in those that were refused.
-internal fn Board.make_room(edit self, scenario: Scenario, edit refused: Map<Text, Refusal>) {
+fn Board.make_room(edit self, scenario: Scenario, edit refused: Map<Text, Refusal>) {
   proved require @is_settled(scenario, refused)
   claim @is_settled(scenario, refused)
   claim if (old refused).is_empty() { identical(self, old self) }

@@ -2,9 +2,14 @@
 
 part of planner
 
-// Puts back each booking that's still safe, the earliest first, and then those that only need to be
-// longer. It returns the other ships.
-fn keep_bookings(edit board: Board, scenario: Scenario, previous: Plan, now: Time) -> List<Text> {
+// Puts back each booking that's still safe as it is, the earliest first. It returns the other
+// ships, in that order.
+fn keep_safe_bookings(
+  edit board: Board,
+  scenario: Scenario,
+  previous: Plan,
+  now: Time,
+) -> List<Text> {
   proved require board.is_sound(scenario), board.now == now.minute
   proved require every name: Text {
     is_listed_rightly(scenario, previous, now, name, board.booking(name))
@@ -25,9 +30,7 @@ fn keep_bookings(edit board: Board, scenario: Scenario, previous: Plan, now: Tim
   }
 
   claim if only_needs_lengthening(scenario, previous) {
-    result.is_empty() and every name, was in previous.bookings {
-      board.has(name) and board.booking(name) == lengthened(scenario, name, was)
-    }
+    awaits_lengthening(scenario, previous, board)
   }
 
   claim every name in result {
@@ -35,18 +38,18 @@ fn keep_bookings(edit board: Board, scenario: Scenario, previous: Plan, now: Tim
       and not is_undisturbed(scenario, previous, now, name, was)
   }
 
-  var displaced = List<Text>()
+  var not_kept = List<Text>()
   booked = previous.bookings.entry_list().sorted_by(entry => entry.value.arrival.minute)
   for done, entry in booked {
     invariant board.is_sound(scenario) and board.adds_to(old board)
     invariant board.now == old board.now and identical(board.fixed, old board.fixed)
-    invariant every name in displaced {
+    invariant every name in not_kept {
       previous.bookings.get(name) is some(was)
         and not is_undisturbed(scenario, previous, now, name, was)
     }
 
     invariant every seen in booked[..done] {
-      board.has(seen.key) or displaced.has(seen.key) or not scenario.vessels.has(seen.key)
+      board.has(seen.key) or not_kept.has(seen.key) or not scenario.vessels.has(seen.key)
     }
 
     invariant every seen in booked[..done] {
@@ -65,17 +68,21 @@ fn keep_bookings(edit board: Board, scenario: Scenario, previous: Plan, now: Tim
     (name, booking) = (entry.key, entry.value)
     proof undisturbed_booking_stands(scenario, previous, now, old board, board, name, booking)
     if board.has(name) or not scenario.vessels.has(name) { continue }
-    if not board.keep(scenario, name, booking) { displaced.push(name) }
+    if not board.keep(scenario, name, booking) { not_kept.push(name) }
   }
 
   proof only_short_bookings_are_left(scenario, previous, now, old board, board)
-  lengthen_bookings(edit board, scenario, previous, displaced)
-  displaced.filter(name => not board.has(name))
+  not_kept
 }
 
 // Gives each of these ships its old position and arrival until its work is done, if its booking
-// was too short and there's room for that.
-fn lengthen_bookings(edit board: Board, scenario: Scenario, previous: Plan, names: [Text]) {
+// was too short and there's room for that. It returns the others, which have lost their bookings.
+fn lengthen_bookings(
+  edit board: Board,
+  scenario: Scenario,
+  previous: Plan,
+  names: [Text],
+) -> List<Text> {
   proved require board.is_sound(scenario), every name in names { previous.bookings.has(name) }
   claim board.is_sound(scenario) and board.adds_to(old board)
   claim board.now == old board.now and identical(board.fixed, old board.fixed)
@@ -83,8 +90,12 @@ fn lengthen_bookings(edit board: Board, scenario: Scenario, previous: Plan, name
     if board.has(name) { (old board).has(name) or names.has(name) }
   }
 
+  claim every name: Text {
+    result.has(name) == (names.has(name) and not board.has(name))
+  }
+
   claim if awaits_lengthening(scenario, previous, old board) {
-    awaits_lengthening(scenario, previous, board) and every name in names { board.has(name) }
+    awaits_lengthening(scenario, previous, board) and result.is_empty()
   }
 
   for done, name in names {
@@ -107,4 +118,6 @@ fn lengthen_bookings(edit board: Board, scenario: Scenario, previous: Plan, name
     proof longer_booking_stands(scenario, previous, board, name, longer)
     _ = board.keep(scenario, name, longer)
   }
+
+  names.filter(name => not board.has(name))
 }

@@ -42,8 +42,7 @@ pub fn make_plan(scenario: Scenario) -> Plan fails ArrivalError {
   }
 
   var board = Board(scenario, Map(), 0), refused = Map<Text, Refusal>()
-  board.place_all(scenario, by_earliest_arrival(scenario, scenario.vessels.keys()), edit refused)
-  board.make_room(scenario, edit refused)
+  board.serve(scenario, by_earliest_arrival(scenario, scenario.vessels.keys()), edit refused)
   checked(scenario, board, refused)
 }
 

@@ -5,11 +5,12 @@ part of planner
 // Mends a plan for a scenario that has changed, as it does by `delays.with_delays`.
 //
 // A ship that has arrived stays where it is until its work is done. The other bookings stand if
-// they're still safe, and then those that are too short are lengthened if there's room. Ships that
-// lost theirs are placed next, then new ones, and last those that were refused before.
+// they're still safe, and then those that are too short are lengthened if there's room. The ships
+// that lost theirs, which are called displaced, are placed next. Then come new ones, and last those
+// that were refused before.
 //
-// So that a ship which lost its booking can keep its turn, those behind it may be put back by up to
-// `push` minutes from their arrivals in the previous plan.
+// So that a displaced ship can keep its turn, those behind it may be put back by up to `push`
+// minutes from their arrivals in the previous plan.
 pub fn replan(scenario: Scenario, previous: Plan, now: Time, push: PushLimit) -> Plan
     fails UnsafeAlongside | ArrivalError {
   // The new plan is as sound as a fresh one.
@@ -50,36 +51,57 @@ pub fn replan(scenario: Scenario, previous: Plan, now: Time, push: PushLimit) ->
   findings = check_bookings(scenario, arrived)
   if not findings.is_empty() { fail UnsafeAlongside { findings } }
 
-  var board = Board(scenario, arrived, now.minute)
-  displaced = keep_bookings(edit board, scenario, previous, now)
+  var board = Board(scenario, arrived, now.minute), refused = Map<Text, Refusal>()
+  not_kept = keep_safe_bookings(edit board, scenario, previous, now)
+  displaced = lengthen_bookings(edit board, scenario, previous, not_kept)
 
-  // Room is made for these before any new ship is placed, or it could take the room that's needed.
-  var refused = Map<Text, Refusal>()
-  spec kept = board
+  // This comes before any new ship is placed, or one could take the room that these need.
+  rebook(edit board, scenario, previous, displaced, push, edit refused)
+  board.serve(scenario, new_ships(scenario, previous), edit refused)
+
+  // These only get free room. If bookings were moved for them, plans would change with no delay.
+  board.place_all(scenario, refused_before(scenario, previous), edit refused)
+  checked(scenario, board, refused)
+}
+
+// Finds new berths for the ships that lost their bookings, and refuses those that get none.
+fn rebook(
+  edit board: Board,
+  scenario: Scenario,
+  previous: Plan,
+  displaced: [Text],
+  push: PushLimit,
+  edit refused: Map<Text, Refusal>,
+) {
+  proved require board.is_sound(scenario), refused.is_empty()
+  proved require every name: Text {
+    if board.has(name) or displaced.has(name) { previous.bookings.has(name) }
+  }
+
+  claim board.is_settled(scenario, refused)
+  claim board.now == old board.now and identical(board.fixed, old board.fixed)
+  claim if displaced.is_empty() { identical(board, old board) }
+  claim every name: Text {
+    if (old board).has(name) { board.has(name) }
+  }
+
+  claim every name in displaced { board.has(name) or refused.has(name) }
+
   queue = by_earliest_arrival(scenario, displaced)
   if push > 0 { board.keep_turns(scenario, previous, queue, push) }
-  board.place_all(scenario, queue, edit refused)
-  prove if displaced.is_empty() { refused.is_empty() }
-  board.make_room(scenario, edit refused)
+  board.serve(scenario, queue, edit refused)
+}
 
-  unbooked = by_earliest_arrival(scenario, scenario.vessels.keys())
-    .filter(name => not previous.bookings.has(name))
-  added = unbooked.filter(name => not previous.refused.has(name))
-  prove every name in added {
-    scenario.vessels.has(name)
-      and not previous.bookings.has(name)
-      and not previous.refused.has(name)
-  }
+// The ships that the old plan neither booked nor refused, in the order that they're served.
+fn new_ships(scenario: Scenario, previous: Plan) -> List<Text> {
+  claim if no_ship_is_new(scenario, previous) { result.is_empty() }
 
-  prove if displaced.is_empty() { board.adds_to(kept) }
-  if not added.is_empty() {
-    prove scenario.vessels.has(added[0])
-    board.place_all(scenario, added, edit refused)
-    board.make_room(scenario, edit refused)
-  }
+  by_earliest_arrival(scenario, scenario.vessels.keys())
+    .filter(name => not previous.bookings.has(name) and not previous.refused.has(name))
+}
 
-  // No booking is moved for a ship that was already refused, or plans would change with no delay.
-  board.place_all(scenario, unbooked, edit refused)
-  prove if displaced.is_empty() and added.is_empty() { board.adds_to(kept) }
-  checked(scenario, board, refused)
+// The ships that the old plan refused and didn't also book, in the order that they're served.
+fn refused_before(scenario: Scenario, previous: Plan) -> List<Text> {
+  by_earliest_arrival(scenario, scenario.vessels.keys())
+    .filter(name => not previous.bookings.has(name) and previous.refused.has(name))
 }
