@@ -100,7 +100,7 @@ internal fn Board.serve(
   queue: [Text],
   edit refused: Map<Text, Refusal>,
 ) {
-  proved require @is_settled(scenario, refused)
+  proved require @is_settled(scenario, refused), @is_waiting(queue, refused)
   claim @is_settled(scenario, refused)
   claim if queue.is_empty() { identical(self, old self) }
   claim every name: Text {
@@ -118,15 +118,14 @@ internal fn Board.serve(
   @make_room(scenario, edit refused)
 }
 
-// Places the ships in the order given, and refuses those that it can't. A ship that has been dealt
-// with already is passed over.
+// Places the ships in the order given, and refuses those that it can't.
 internal fn Board.place_all(
   edit self,
   scenario: Scenario,
   queue: [Text],
   edit refused: Map<Text, Refusal>,
 ) {
-  proved require @is_settled(scenario, refused)
+  proved require @is_settled(scenario, refused), @is_waiting(queue, refused)
   claim @is_settled(scenario, refused) and @adds_to(old self)
   claim every name: Text {
     (@has(name) or refused.has(name))
@@ -140,7 +139,6 @@ internal fn Board.place_all(
         == ((old self).has(other) or (old refused).has(other) or queue[..done].has(other))
     }
 
-    if @has(name) or refused.has(name) { continue }
     if not @place(scenario, name) {
       refused[name] = explain_refusal(scenario, scenario.vessels[name], @now)
     }
@@ -285,6 +283,7 @@ fn Board.jump_to(edit self, scenario: Scenario, name: Text, booking: Booking) ->
 
 internal fn by_earliest_arrival(scenario: Scenario, names: [Text]) -> List<Text> {
   claim every name: Text { result.has(name) == names.has(name) }
+  claim if has_no_repeats(names) { has_no_repeats(result) }
 
   names.sorted_by(name => scenario.vessels[name].earliest_arrival.minute)
 }

@@ -33,6 +33,7 @@ fn keep_safe_bookings(
     awaits_lengthening(scenario, previous, board)
   }
 
+  claim has_no_repeats(result)
   claim every name in result {
     previous.bookings.get(name) is some(was)
       and not is_undisturbed(scenario, previous, now, name, was)
@@ -43,6 +44,11 @@ fn keep_safe_bookings(
   for done, entry in booked {
     invariant board.is_sound(scenario) and board.adds_to(old board)
     invariant board.now == old board.now and identical(board.fixed, old board.fixed)
+    invariant has_no_repeats(not_kept)
+    invariant every name in not_kept {
+      every later in booked[done..] { later.key != name }
+    }
+
     invariant every name in not_kept {
       previous.bookings.get(name) is some(was)
         and not is_undisturbed(scenario, previous, now, name, was)
@@ -90,6 +96,7 @@ fn lengthen_bookings(
     if board.has(name) { (old board).has(name) or names.has(name) }
   }
 
+  claim if has_no_repeats(names) { has_no_repeats(result) }
   claim every name: Text {
     result.has(name) == (names.has(name) and not board.has(name))
   }

@@ -2,7 +2,7 @@
 // be. replanning.stet mends an old one, with the help of arrivals.stet and keeping.stet.
 
 import ./allowed { is_allowed, is_allowed_alone }
-import ./board { Board, by_earliest_arrival, settled_board_is_a_true_plan }
+import ./board { Board, by_earliest_arrival, has_no_repeats, settled_board_is_a_true_plan }
 import ./checker { Finding, check_bookings, check_plan }
 import ./curve
 import ./past {

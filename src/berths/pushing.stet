@@ -3,32 +3,43 @@
 part of board
 
 // Places the ships in the order given, each in its old turn if that stands, and else in free room.
-// One that gets neither is left off the board, and isn't refused yet, since a later push may open
-// room for it.
+// It returns those that got neither, which aren't refused yet, since a later push may open room for
+// them.
 internal fn Board.keep_turns(
   edit self,
   scenario: Scenario,
   previous: Plan,
   queue: [Text],
   push: PushLimit,
-) {
+) -> List<Text> {
   proved require @is_sound(scenario), every name in queue { previous.bookings.has(name) }
+  proved require has_no_repeats(queue), every name in queue { not @has(name) }
   proved require every name: Text {
     if @has(name) { previous.bookings.has(name) }
   }
 
   claim @is_sound(scenario) and @only_pushes(old self, scenario, previous, push)
-  claim if queue.is_empty() { identical(self, old self) }
+  claim if queue.is_empty() { identical(self, old self) and result.is_empty() }
+  claim has_no_repeats(result)
+  claim every name: Text { result.has(name) == (queue.has(name) and not @has(name)) }
+  claim every name: Text {
+    if @has(name) { previous.bookings.has(name) }
+  }
 
   // Each ship is ahead of those that follow it here.
   line = previous.bookings.keys().sorted_by(name => previous.bookings[name].arrival.minute)
-  for name in queue {
+  for done, name in queue {
     invariant @is_sound(scenario) and @is_lined_up(line)
     invariant @only_pushes(old self, scenario, previous, push)
     invariant if queue.is_empty() { identical(self, old self) }
+    invariant every other: Text {
+      if @has(other) { (old self).has(other) or queue[..done].has(other) }
+    }
 
-    if not @has(name) { @keep_turn(scenario, previous, line, name, push) }
+    @keep_turn(scenario, previous, line, name, push)
   }
+
+  queue.filter(name => not @has(name))
 }
 
 fn Board.keep_turn(
@@ -42,6 +53,9 @@ fn Board.keep_turn(
   proved require @is_sound(scenario), @is_lined_up(line), line.has(name), not @has(name)
   claim @is_sound(scenario) and @is_lined_up(line)
   claim @only_pushes(old self, scenario, previous, push)
+  claim every other: Text {
+    if @has(other) { (old self).has(other) or other == name }
+  }
 
   vessel = scenario.vessels[name]
   in_free_room = find_berth(scenario, vessel, @taken(), @now)

@@ -73,7 +73,7 @@ fn rebook(
   push: PushLimit,
   edit refused: Map<Text, Refusal>,
 ) {
-  proved require board.is_sound(scenario), refused.is_empty()
+  proved require board.is_sound(scenario), refused.is_empty(), board.is_waiting(displaced, refused)
   proved require every name: Text {
     if board.has(name) or displaced.has(name) { previous.bookings.has(name) }
   }
@@ -86,14 +86,18 @@ fn rebook(
   }
 
   claim every name in displaced { board.has(name) or refused.has(name) }
+  claim every name: Text {
+    if board.has(name) or refused.has(name) { previous.bookings.has(name) }
+  }
 
   queue = by_earliest_arrival(scenario, displaced)
-  if push > 0 { board.keep_turns(scenario, previous, queue, push) }
-  board.serve(scenario, queue, edit refused)
+  unplaced = if push > 0 { board.keep_turns(scenario, previous, queue, push) } else { queue }
+  board.serve(scenario, unplaced, edit refused)
 }
 
 // The ships that the old plan neither booked nor refused, in the order that they're served.
 fn new_ships(scenario: Scenario, previous: Plan) -> List<Text> {
+  claim has_no_repeats(result)
   claim if no_ship_is_new(scenario, previous) { result.is_empty() }
 
   by_earliest_arrival(scenario, scenario.vessels.keys())
@@ -102,6 +106,8 @@ fn new_ships(scenario: Scenario, previous: Plan) -> List<Text> {
 
 // The ships that the old plan refused and didn't also book, in the order that they're served.
 fn refused_before(scenario: Scenario, previous: Plan) -> List<Text> {
+  claim has_no_repeats(result)
+
   by_earliest_arrival(scenario, scenario.vessels.keys())
     .filter(name => not previous.bookings.has(name) and previous.refused.has(name))
 }

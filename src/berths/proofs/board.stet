@@ -77,6 +77,18 @@ internal spec fn Board.is_settled(self, scenario: Scenario, refused: Map<Text, R
   }
 }
 
+internal spec fn has_no_repeats(names: [Text]) -> Bool {
+  opaque
+  every j in 0..names.size {
+    every i in 0..j { names[i] != names[j] }
+  }
+}
+
+// Each of these ships is named once, and is yet to be either placed or refused.
+internal spec fn Board.is_waiting(self, queue: [Text], refused: Map<Text, Refusal>) -> Bool {
+  has_no_repeats(queue) and every name in queue { not @has(name) and not refused.has(name) }
+}
+
 proof fn stays_full(scenario: Scenario, earlier: Board, later: Board) {
   require later.adds_to(earlier), later.now == earlier.now
   claim every name: Text {

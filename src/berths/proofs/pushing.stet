@@ -31,9 +31,7 @@ spec fn may_push(
 
 // No ship is in the line twice, and each on the board is in it.
 spec fn Board.is_lined_up(self, line: [Text]) -> Bool {
-  (every j in 0..line.size {
-    every i in 0..j { line[i] != line[j] }
-  }) and every name, _ in @placed { line.has(name) }
+  has_no_repeats(line) and every name, _ in @placed { line.has(name) }
 }
 
 // Each move would be allowed if no other ship were there.
