@@ -1,11 +1,12 @@
 // These tests run the real main on a simulated machine.
-import berths { Booking, Late, Minutes, Refusal, Stoppage, Tide }
+import berths { Booking, Refusal, Tide }
 import random
 import server/scenarios { CommandResult, run_command, write_file }
 import ./berths/model
-import ./berths/samples { cargo_of, drafts_of, quay_of }
-import ./berths/turns { ship, stay }
-import ./berths/usual_positions { crowded_port, plain_bookings, port_with }
+import ./berths/samples {
+  arrived, cargo_of, clock, crowded_port, drafts_of, late, plain_bookings, plan_of, port_with,
+  quay_of, ship, stay, stop,
+}
 
 const port_file: Str = embed "../examples/scenario.json"
 const handmade_file: Str = embed "../examples/handmade.json"
@@ -222,13 +223,6 @@ test "tide data is refused just if it has a gap, and the first is named" (
   })
 }
 
-// These take times on 6 January.
-fn arrived(vessel: Str, time: Str) -> Delay {
-  json.decode<Delay>(
-    `{"type": "arrived", "vessel": "` + vessel + `", "time": "2027-01-06T` + time + `:00Z"}`
-  )
-}
-
 fn run_with(delays: [Delay], command: Str) -> CommandResult {
   write_file("news", json.encode(delays))
   run_command("{command} --delays news")
@@ -241,12 +235,18 @@ fn with_first_plan(scene: fn()) {
   })
 }
 
+test "an arrival is read as README.md shows it" {
+  expect json.decode<Delay>(
+    `{"type": "arrived", "vessel": "Aurora", "time": "2027-01-06T03:00:00Z"}`
+  ) == arrived("Aurora", clock("03:00"))
+}
+
 test "an arrival is refused for an unknown ship, at two times, or in a scenario" with scenarios {
   with_first_plan(() => {
     command = each("plan port", "check port plan", "replan port plan --now 2027-01-06T06:00:00Z")
-    expect run_with([arrived("Aurore", "03:00")], command)
+    expect run_with([arrived("Aurore", clock("03:00"))], command)
       == rejected("news: Aurore isn't in the scenario")
-    expect run_with([arrived("Aurora", "03:00"), arrived("Aurora", "03:10")], command)
+    expect run_with([arrived("Aurora", clock("03:00")), arrived("Aurora", clock("03:10"))], command)
       == rejected("news: Aurora can't have arrived at two different times")
 
     write_file(
@@ -257,26 +257,23 @@ test "an arrival is refused for an unknown ship, at two times, or in a scenario"
   })
 }
 
-fn late(vessel: Text, time: Str) -> Delay {
-  :late(Late { vessel, until: Time.read("2027-01-06T{time}:00Z") else panic("that's a time") })
-}
-
 test "check reports a ship that tied up at another time than it's booked for" with scenarios {
+  lateness = late("Aurora", clock("04:00"))
   with_first_plan(() => {
-    expect run_with([late("Aurora", "04:00"), arrived("Aurora", "03:00")], "check port plan")
+    expect run_with([lateness, arrived("Aurora", clock("03:00"))], "check port plan")
       == CommandResult {
         exit_code: 1,
         stdout: "Aurora tied up at 2027-01-06T03:00:00Z, and isn't booked to arrive then\n",
       }
 
-    expect run_with([late("Aurora", "04:00"), arrived("Aurora", "02:46")], "check port plan")
+    expect run_with([lateness, arrived("Aurora", clock("02:46"))], "check port plan")
       == CommandResult { stdout: "The plan is safe: 4 booked, 1 refused.\n" }
   })
 }
 
 test "plan says to use replan if a ship has tied up" with scenarios {
   with_tool(() => {
-    expect run_with([arrived("Aurora", "03:00")], "plan port") == rejected(
+    expect run_with([arrived("Aurora", clock("03:00"))], "plan port") == rejected(
       "Aurora has tied up, but has no booking to say where: use `replan`, with the plan that booked it"
     )
   })
@@ -294,7 +291,7 @@ const around_aurora: List<Text> = [
 ]
 
 test "replan keeps a ship where it tied up, however late it was said to be" with scenarios {
-  (lateness, arrival) = (late("Aurora", "04:00"), arrived("Aurora", "03:00"))
+  (lateness, arrival) = (late("Aurora", clock("04:00")), arrived("Aurora", clock("03:00")))
   orders: List<List<Delay>> = [
     [lateness, arrival],
     [arrival, lateness],
@@ -314,20 +311,20 @@ test "replan keeps a ship where it tied up, however late it was said to be" with
 }
 
 test "a late ship that was booked for tomorrow is brought back once it has tied up" with scenarios {
+  (lateness, arrival) = (late("Aurora", clock("03:00")), arrived("Aurora", clock("03:00")))
   with_first_plan(() => {
-    put_off = replan_at("06:00", [late("Aurora", "03:00")])
+    put_off = replan_at("06:00", [lateness])
     expect stays(put_off).has("Aurora 160 07T03:36 07T12:36")
 
     write_file("plan", put_off.stdout)
-    expect stays(replan_at("06:00", [late("Aurora", "03:00"), arrived("Aurora", "03:00")]))
-      == around_aurora
+    expect stays(replan_at("06:00", [lateness, arrival])) == around_aurora
   })
 }
 
 test "a stoppage counts from when the ship tied up" with scenarios {
-  stoppage: Delay = :stoppage(Stoppage { vessel: "Aurora", at_minute: 120, minutes: 30 })
+  stoppage = stop("Aurora", 120, 30)
   with_first_plan(() => {
-    expect stays(replan_at("06:00", [arrived("Aurora", "03:00"), stoppage])) == [
+    expect stays(replan_at("06:00", [arrived("Aurora", clock("03:00")), stoppage])) == [
       "Bittern 10 06T01:00 06T08:00",
       "Aurora 160 06T03:00 06T12:30",
       "Corvus 160 06T12:31 06T22:31",
@@ -338,14 +335,14 @@ test "a stoppage counts from when the ship tied up" with scenarios {
 
 test "a ship may tie up early, but replan prints no plan if it isn't safe" with scenarios {
   with_first_plan(() => {
-    expect stays(replan_at("02:15", [arrived("Bittern", "00:30")])) == [
+    expect stays(replan_at("02:15", [arrived("Bittern", clock("00:30"))])) == [
       "Bittern 10 06T00:30 06T07:30",
       "Aurora 160 06T02:46 06T11:46",
       "Corvus 160 06T11:47 06T21:47",
       "Dunlin 355 06T11:47 06T17:47",
     ]
 
-    aground = replan_at("02:15", [arrived("Aurora", "02:00")])
+    aground = replan_at("02:15", [arrived("Aurora", clock("02:00"))])
     expect aground.exit_code == 4 and aground.stdout == ""
     expect aground.stderr.contains("Aurora first lacks water at 2027-01-06T08:05:00Z")
   })
@@ -353,15 +350,18 @@ test "a ship may tie up early, but replan prints no plan if it isn't safe" with 
 
 test "replan refuses an arrival that's after now, or that has no booking" with scenarios {
   with_first_plan(() => {
-    expect replan_at("06:00", [arrived("Aurora", "06:01")])
+    expect replan_at("06:00", [arrived("Aurora", clock("06:01"))])
       == rejected("Aurora can't have tied up at 2027-01-06T06:01:00Z, which is after now")
-    expect replan_at("06:00", [arrived("Goliath", "05:00")])
+    expect replan_at("06:00", [arrived("Goliath", clock("05:00"))])
       == rejected("Goliath has tied up, but has no booking to say where")
   })
 }
 
 fn pushing(option: Str) -> CommandResult {
-  run_with([late("Aurora", "03:00")], "replan port plan --now 2027-01-06T02:00:00Z {option}".trim())
+  run_with(
+    [late("Aurora", clock("03:00"))],
+    "replan port plan --now 2027-01-06T02:00:00Z {option}".trim(),
+  )
 }
 
 const aurora_put_off: List<Text> = [
@@ -494,13 +494,9 @@ test "changes refuses a bad file, a ship that's booked and refused, and delays" 
 fn with_port(port: Scenario, bookings: [(Text, Booking)], scene: fn()) {
   with_tool(() => {
     write_file("port", json.encode(port))
-    write_file("plan", json.encode(Plan { bookings: Map.of_pairs(bookings) }))
+    write_file("plan", json.encode(plan_of(bookings)))
     scene()
   })
-}
-
-fn stop(vessel: Text, at_minute: Minutes, minutes: Minutes) -> Delay {
-  :stoppage(Stoppage { vessel, at_minute, minutes })
 }
 
 const out_of_order = "news: A has a stoppage that starts before the end of one listed earlier"
@@ -555,7 +551,7 @@ test "spare time absorbs a late arrival, and an early ship stays as long as book
   port.vessels["A"].drafts = drafts_of([(0, 9), (1000, 9)])
   (time, expected) = each(("02:30", "A 10 06T02:30 06T10:00"), ("01:00", "A 10 06T01:00 06T09:00"))
   with_port(port, [stay("A", "02:00", 480)], () => {
-    mended = replan_at("03:00", [arrived("A", time)])
+    mended = replan_at("03:00", [arrived("A", clock(time))])
     expect mended.exit_code == 0
     expect stays(mended) == [expected]
   })
@@ -564,9 +560,9 @@ test "spare time absorbs a late arrival, and an early ship stays as long as book
 test "a ship that ties up late holds up the next only if its work needs it" with scenarios {
   port = Scenario { ..port_with([], ["A", "B"]), quay: quay_of([(0, 100, 10)]) }
   with_port(port, [stay("A", "02:00", 300), stay("B", "07:01")], () => {
-    expect stays(replan_at("04:00", [arrived("A", "02:30")]))
+    expect stays(replan_at("04:00", [arrived("A", clock("02:30"))]))
       == ["A 10 06T02:30 06T07:00", "B 10 06T07:01 06T11:01"]
-    expect stays(replan_at("04:00", [arrived("A", "03:30")]))
+    expect stays(replan_at("04:00", [arrived("A", clock("03:30"))]))
       == ["A 10 06T03:30 06T07:30", "B 10 06T07:31 06T11:31"]
   })
 }
@@ -669,7 +665,7 @@ test "ships that have left block a replan once their tide is dropped, until they
     write_file("port", json.encode(Scenario { ..port_with([], ["C"]), tide: port.tide }))
     mended = replan_at("07:00", [])
     expect mended.exit_code == 0
-    expect json.decode<Plan>(mended.stdout) == Plan { bookings: Map.of_pairs([stay("C", "06:01")]) }
+    expect json.decode<Plan>(mended.stdout) == plan_of([stay("C", "06:01")])
   })
 }
 
@@ -685,7 +681,7 @@ test "a ship that's only taken to have arrived can block a replan, until it's re
   with_plain_plan(() => {
     expect replan_at("06:10", [overrun]) == no_plan_because(["C overlaps A, clearances included"])
 
-    mended = replan_at("06:10", [overrun, late("C", "06:10")])
+    mended = replan_at("06:10", [overrun, late("C", clock("06:10"))])
     expect mended.exit_code == 0
     expect stays(mended)
       == ["A 10 06T02:00 06T07:00", "B 110 06T02:00 06T06:00", "C 110 06T06:10 06T10:10"]
@@ -706,7 +702,7 @@ test "correcting a stoppage shortens the stay only in a replan from the older pl
 }
 
 test "a ship that never came has to be taken out of both the scenario and the plan" with scenarios {
-  others = Plan { bookings: Map.of_pairs(plain_bookings()[1..]) }
+  others = plan_of(plain_bookings()[1..])
   with_port(port_with([], ["B", "C"]), plain_bookings(), () => {
     expect replan_at("03:00", []) == no_plan_because(["A isn't in the scenario"])
 
@@ -733,12 +729,12 @@ test "a push may take the room that a new ship would have had" with scenarios {
   port.tide = copy port.tide[..=15]
   command = "replan port plan --now 2027-01-06T01:00:00Z"
   with_port(port, [stay("A", "02:00"), stay("B", "06:01")], () => {
-    unpushed = run_with([late("A", "03:00")], command)
+    unpushed = run_with([late("A", clock("03:00"))], command)
     expect unpushed.exit_code == 0
     expect stays(unpushed)
       == ["C 10 06T02:00 06T06:00", "B 10 06T06:01 06T10:01", "A 10 06T10:02 06T14:02"]
 
-    pushed = run_with([late("A", "03:00")], "{command} --push 60")
+    pushed = run_with([late("A", clock("03:00"))], "{command} --push 60")
     expect pushed.exit_code == 1
     expect stays(pushed) == ["A 10 06T03:00 06T07:00", "B 10 06T07:01 06T11:01"]
     expect json.decode<Plan>(pushed.stdout).refused == Map.of_pairs([("C", :no_room)])

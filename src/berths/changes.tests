@@ -1,6 +1,6 @@
-import ./samples { booking_of }
+import ./samples { booking_of, plan_of }
 
-fn booking_a(booking: Booking) -> Plan { Plan { bookings: Map.of_pairs([("A", booking)]) } }
+fn booking_a(booking: Booking) -> Plan { plan_of([("A", booking)]) }
 
 fn refusing(names: [Text]) -> Plan {
   Plan { bookings: Map(), refused: Map.of(names, name => (name, Refusal.no_room)) }

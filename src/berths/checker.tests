@@ -1,6 +1,6 @@
 import random
 import ./model
-import ./samples { at, booking_of, calm_port, coaster, drafts_of, quay_of, tide_of }
+import ./samples { at, booking_of, calm_port, coaster, drafts_of, plan_of, quay_of, tide_of }
 
 fn problems(port: Scenario, booking: Booking, vessel: Vessel = coaster()) -> List<Problem> {
   problems_alone(port, vessel, booking)
@@ -8,7 +8,7 @@ fn problems(port: Scenario, booking: Booking, vessel: Vessel = coaster()) -> Lis
 
 fn overlap(first: Booking, second: Booking) -> Bool {
   port = calm_port([("A", coaster()), ("B", coaster())])
-  findings = check_plan(port, Plan { bookings: Map.of_pairs([("A", first), ("B", second)]) })
+  findings = check_plan(port, plan_of([("A", first), ("B", second)]))
   expect findings == [] or findings == [Finding { vessel: "B", problem: :overlaps("A") }]
   not findings.is_empty()
 }

@@ -155,7 +155,7 @@ pub fn delayed(take port: Scenario, delays: [Delay]) -> Scenario {
         earliest = at(max(earliest.minute, until.minute))
       }
       :stoppage(Stoppage { vessel, at_minute, minutes }) =>
-        port.vessels[vessel] = stopped(port.vessels[vessel], at_minute, minutes)
+        port.vessels[vessel] = after_stoppage(port.vessels[vessel], at_minute, minutes)
       :arrived(Arrived { vessel, time }) => port.vessels[vessel].arrived = time
     }
   }
@@ -164,7 +164,7 @@ pub fn delayed(take port: Scenario, delays: [Delay]) -> Scenario {
 }
 
 // Runs a clock through the stay, and notes the weight wherever the work changes its pace.
-fn stopped(vessel: Vessel, from: Int, minutes: Int) -> Vessel {
+fn after_stoppage(vessel: Vessel, from: Int, minutes: Int) -> Vessel {
   if minutes == 0 { return vessel }
   planned = vessel.cargo.map(row => (Int(row.minute), row.tonnes.units))
   var cargo = List<Load>(), minute = 0

@@ -1,7 +1,10 @@
 import random
-import ./delays { Arrived, Delay, Late, Stoppage, with_delays }
+import ./delays { Delay, Stoppage, with_delays }
 import ./model
-import ./samples { at, booking_of, calm_port, cargo_of, coaster, drafts_of, quay_of, tide_of }
+import ./samples {
+  arrived, at, booking_of, calm_port, cargo_of, coaster, drafts_of, late, plan_of, quay_of, stop,
+  tide_of,
+}
 import ./scenario { Prediction, Vessel }
 import ./units { Height }
 
@@ -81,18 +84,6 @@ test "a ship that a plan refuses would also be refused with no usual position" (
   }
 }
 
-fn plan_of(bookings: [(Text, Booking)]) -> Plan { Plan { bookings: Map.of_pairs(bookings) } }
-
-fn late(vessel: Text, until: Minutes) -> Delay { :late(Late { vessel, until: at(until) }) }
-
-fn stopped(vessel: Text, minutes: Minutes) -> Delay {
-  :stoppage(Stoppage { vessel, at_minute: 1, minutes })
-}
-
-fn arrived(vessel: Text, minute: Minutes) -> Delay {
-  :arrived(Arrived { vessel, time: at(minute) })
-}
-
 fn three_in_line() -> Scenario {
   falling_tide([("A", coaster()), ("B", coaster()), ("C", coaster())])
 }
@@ -116,7 +107,7 @@ test "a late ship takes the next free berth, and the others keep theirs" {
 }
 
 test "a ship that overruns stays where it is, and only the one in its way moves" {
-  expect after(stopped("A", 30), now: 50)
+  expect after(stop("A", 1, 30), now: 50)
     == plan_of([("A", booking_of(5, 0, 130)), ("C", third), ("B", last)])
 }
 
@@ -149,7 +140,7 @@ test "a ship stays for its booked length if early, to its departure if late, or 
 }
 
 test "an arrival that can't be true is reported before any ship that isn't safe" {
-  port = with_delays(three_in_line(), [stopped("A", 4_223_371_579), arrived("B", 60)])
+  port = with_delays(three_in_line(), [stop("A", 1, 4_223_371_579), arrived("B", 60)])
   expect replan(
     port,
     plan_of([("A", first), ("B", third)]),
@@ -178,18 +169,18 @@ test "of two bookings that clash, the earlier stands, or in a tie the first list
 }
 
 test "a ship alongside that would now ground is reported, and isn't moved" {
-  port = with_delays(falling_tide([("deep", deep(0))]), [stopped("deep", 60)])
+  port = with_delays(falling_tide([("deep", deep(0))]), [stop("deep", 1, 60)])
   expect replan(port, plan_of([("deep", first)]), at(50), push: 0) fails UnsafeAlongside {
     findings: [Finding { problem: :too_shallow(_), .. }],
   }
 }
 
 test "a ship alongside whose work would outlast the tide data is reported" {
-  expect after(stopped("A", 901), now: 50) fails UnsafeAlongside {
+  expect after(stop("A", 1, 901), now: 50) fails UnsafeAlongside {
     findings: [Finding { problem: :beyond_tide_data, .. }],
   }
 
-  expect after(stopped("C", 4_223_371_579), now: 250) fails UnsafeAlongside {
+  expect after(stop("C", 1, 4_223_371_579), now: 250) fails UnsafeAlongside {
     findings: [Finding { problem: :beyond_tide_data, .. }],
   }
 }

@@ -2,11 +2,11 @@
 // from the last.
 
 import random { Rng }
-import ./delays { Arrived, Delay, with_delays }
+import ./delays { Delay, with_delays }
 import ./model
 import ./plan { Booking, Plan }
 import ./planner { UnsafeAlongside, make_plan, replan }
-import ./samples { at, booking_of }
+import ./samples { arrived, at, booking_of }
 import ./scenario { Scenario, Vessel }
 import ./search { find_berth }
 import ./space { Footprint }
@@ -40,7 +40,7 @@ fn rounds(
 
     push = if pushes { rng.below(30) } else { 0 }
     delayed = model.delayed(port, delays)
-    if not model.allows_all(delayed, arrived(delayed, previous, now)) {
+    if not model.allows_all(delayed, arrived_bookings(delayed, previous, now)) {
       expect replan(with_delays(port, delays), previous, at(now), push) fails UnsafeAlongside { .. }
 
       break
@@ -71,9 +71,9 @@ fn random_arrivals(
   for vessel, was in previous.bookings {
     chance = if was.arrival.minute < now { 0.9 } else { 0.3 }
     if port.vessels[vessel].arrived is not none or not rng.chance(chance) { continue }
-    report: Delay = :arrived(Arrived { vessel, time: at(max(0, now - rng.below(4))) })
+    report = arrived(vessel, max(0, now - rng.below(4)))
     reported = model.delayed(port, [report])
-    if model.allows_all(reported, arrived(reported, previous, now)) or rng.chance(0.05) {
+    if model.allows_all(reported, arrived_bookings(reported, previous, now)) or rng.chance(0.05) {
       reports.push(report)
       port = reported
     }
@@ -97,7 +97,7 @@ fn careless_plan(edit rng: Rng, port: Scenario) -> Plan {
   plan
 }
 
-fn arrived(port: Scenario, previous: Plan, now: Minutes) -> Map<Text, Booking> {
+fn arrived_bookings(port: Scenario, previous: Plan, now: Minutes) -> Map<Text, Booking> {
   var found = Map<Text, Booking>()
   for name, was in previous.bookings {
     vessel = port.vessels[name]
@@ -119,7 +119,7 @@ fn arrived(port: Scenario, previous: Plan, now: Minutes) -> Map<Text, Booking> {
 // The ships that have arrived, and then each booking that's safe among those that come before it.
 // Last come those that are too short, if they're safe until the work is done.
 fn Round.standing(self) -> Map<Text, Booking> {
-  var standing = arrived(@port, @previous, @now)
+  var standing = arrived_bookings(@port, @previous, @now)
   for may_lengthen in [false, true] {
     for minute in 0..=model.last_minute {
       for name, was in @previous.bookings {
@@ -176,7 +176,7 @@ fn Round.in_free_room(self, name: Text, bookings: Map<Text, Booking>) -> Booking
 fn Round.is_ahead(self, name: Text, other: Text) -> Bool {
   (was, other_was) = (@previous.bookings[name].arrival, @previous.bookings[other].arrival)
   first_listed = @previous.bookings.keys().first_where(each => each == name or each == other)
-  arrived(@port, @previous, @now).has(name)
+  arrived_bookings(@port, @previous, @now).has(name)
     or was.minute < other_was.minute
     or (was == other_was and first_listed != other)
 }
@@ -228,7 +228,7 @@ fn each_round(seed: u64, check: fn(Round)) {
 test "each plan is safe, leaves the past alone, and refuses only for a true reason" (seed: u64) {
   each_round(seed, round => {
     Round { port, previous, now, plan, .. } = round
-    alongside = arrived(port, previous, now)
+    alongside = arrived_bookings(port, previous, now)
     expect model.allows_all(port, plan.bookings)
     expect alongside.all((name, booking) => plan.bookings.get(name) == booking)
     expect plan.bookings.all(

@@ -1,74 +1,13 @@
 // Examples of a delayed ship keeping its turn.
 
 import ./changes { changes_between }
-import ./delays { Delay, Late, Stoppage, with_delays }
-import ./plan { Booking, Plan }
+import ./delays { with_delays }
+import ./plan { Plan }
 import ./planner { make_plan, replan }
-import ./samples { at, booking_of, calm_port, cargo_of, drafts_of, quay_of, tide_of }
+import ./samples {
+  at, cargo_of, clock, drafts_of, late, moves, quay_of, ship, small_port, stay, stop, tide_of,
+}
 import ./scenario { Scenario, Vessel }
-import ./units { Distance, Minutes, PushLimit, Time }
-
-// A time on 6 January 2027.
-pub fn clock(time: Str) -> Minutes {
-  Time.read("2027-01-06T{time}:00Z")?.minute else panic("that's a time")
-}
-
-pub fn ship(earliest: Str) -> Vessel {
-  Vessel {
-    length: 80,
-    stern_clearance: 10,
-    bow_clearance: 10,
-    earliest_arrival: at(clock(earliest)),
-    cargo: cargo_of([(0, 0), (240, 1000)]),
-    drafts: drafts_of([(0, 5), (1000, 5)]),
-  }
-}
-
-// One ship fits at a time.
-pub fn small_port() -> Scenario {
-  Scenario {
-    ..calm_port([
-      ("A", ship("02:00")),
-      ("B", ship("02:00")),
-      ("C", ship("02:00")),
-      ("D", ship("16:00")),
-    ]),
-    quay: quay_of([(0, 100, 10)]),
-    tide: tide_of([(clock("00:00"), 0), (clock("00:00") + 48 * 60, 0)]),
-  }
-}
-
-pub fn stay(
-  name: Text,
-  from: Str,
-  minutes: Minutes = 240,
-  position: Distance = 10,
-) -> (Text, Booking) {
-  (name, booking_of(position, clock(from), clock(from) + minutes))
-}
-
-pub fn late(vessel: Text, until: Str) -> Delay { :late(Late { vessel, until: at(clock(until)) }) }
-
-// Replans the port's own plan unless it's given another, and returns the bookings that changed.
-pub fn moves(
-  port: Scenario,
-  delays: [Delay],
-  push: PushLimit,
-  now: Str = "01:00",
-  booked: [(Text, Booking)] = [],
-) -> List<(Text, Booking)> {
-  previous = if booked.is_empty() {
-    make_plan(port)
-  } else {
-    Plan { bookings: Map.of_pairs(booked) }
-  }
-
-  plan = replan(with_delays(port, delays), previous, at(clock(now)), push)
-  expect plan.refused.is_empty()
-  plan.bookings
-    .map((name, booking) => (name, booking))
-    .filter(((name, booking)) => previous.bookings.get(name) != booking)
-}
 
 expect make_plan(small_port()).bookings
   == Map.of_pairs([stay("A", "02:00"), stay("B", "06:01"), stay("C", "10:02"), stay("D", "16:00")])
@@ -79,7 +18,7 @@ test "a late ship pushes those behind it, and only their limits matter" {
     for name in ["A", "D"] { port.vessels[name].max_push = 0 }
   }
 
-  expect moves(port, [late("A", "03:00")], each(60, Int.max_value()))
+  expect moves(port, [late("A", clock("03:00"))], each(60, Int.max_value()))
     == [stay("A", "03:00"), stay("B", "07:01"), stay("C", "11:02")]
 }
 
@@ -87,27 +26,25 @@ test "nobody is pushed if one ship would pass the smaller of its limits" {
   (own_limit, push) = each((59, 600), (600, 59))
   var port = small_port()
   port.vessels["C"].max_push = own_limit
-  expect moves(port, [late("A", "03:00")], push) == [stay("A", "20:01")]
+  expect moves(port, [late("A", clock("03:00"))], push) == [stay("A", "20:01")]
 }
 
 test "nobody is pushed for a ship that can come as soon in free room" {
   previous = make_plan(small_port()).bookings.map((name, booking) => (name, booking))
   port = Scenario { ..small_port(), quay: quay_of([(0, 200, 10)]) }
-  expect moves(port, [late("A", "03:00")], 600, booked: previous)
+  expect moves(port, [late("A", clock("03:00"))], 600, booked: previous)
     == [stay("A", "03:00", position: 110)]
 }
 
 test "a push has to save more minutes than it adds" {
   var port = small_port()
   port.vessels.retain((name, _) => name != "D")
-  expect moves(port, [late("A", "06:00")], 600)
+  expect moves(port, [late("A", clock("06:00"))], 600)
     == [stay("A", "06:00"), stay("B", "10:01"), stay("C", "14:02")]
-  expect moves(port, [late("A", "06:01")], 600) == [stay("A", "14:03")]
+  expect moves(port, [late("A", clock("06:01"))], 600) == [stay("A", "14:03")]
 }
 
-fn stopped(vessel: Text) -> Delay { :stoppage(Stoppage { vessel, at_minute: 60, minutes: 30 }) }
-
-const overrun = stopped("A")
+const overrun = stop("A", 60, 30)
 
 test "a ship that's displaced by an overrun keeps its turn" {
   expect moves(small_port(), [overrun], 30, now: "03:00")
@@ -128,7 +65,7 @@ test "the changes show who was pushed, and how far" {
 }
 
 test "two late ships each keep their turn, however long their own wait" {
-  expect moves(small_port(), [late("A", "03:00"), late("C", "12:30")], 60)
+  expect moves(small_port(), [late("A", clock("03:00")), late("C", clock("12:30"))], 60)
     == [stay("A", "03:00"), stay("B", "07:01"), stay("C", "12:30"), stay("D", "16:31")]
 }
 
@@ -136,18 +73,23 @@ test "a pushed ship waits for the tide, if its limit allows" {
   var port = small_port()
   port.tide[16].height = -1
   port.vessels["C"].drafts = drafts_of([(0, 9.5), (1000, 9.5)])
-  expect moves(port, [late("A", "03:00")], 418)
+  expect moves(port, [late("A", clock("03:00"))], 418)
     == [stay("A", "03:00"), stay("B", "07:01"), stay("C", "17:00"), stay("D", "21:01")]
-  expect moves(port, [late("A", "03:00")], 417) == [stay("A", "20:01")]
+  expect moves(port, [late("A", clock("03:00"))], 417) == [stay("A", "20:01")]
 }
 
 test "a push saves a ship from refusal, unless it takes another beyond the tide data" {
   port = Scenario { ..small_port(), tide: tide_of([(clock("00:00"), 0), (clock("20:00"), 0)]) }
-  expect moves(port, [late("A", "03:00")], 60)
+  expect moves(port, [late("A", clock("03:00"))], 60)
     == [stay("A", "03:00"), stay("B", "07:01"), stay("C", "11:02")]
 
   (until, push) = each(("03:00", 0), ("04:00", 600))
-  expect replan(with_delays(port, [late("A", until)]), make_plan(port), at(clock("01:00")), push)
+  expect replan(
+    with_delays(port, [late("A", clock(until))]),
+    make_plan(port),
+    at(clock("01:00")),
+    push,
+  )
     == Plan {
       bookings: Map.of_pairs([stay("B", "06:01"), stay("C", "10:02"), stay("D", "16:00")]),
       refused: Map.of_pairs([("A", :no_room)]),
@@ -161,12 +103,12 @@ test "a pushed ship keeps a longer stay, and the delayed one stays for its work"
     stay("C", "12:02"),
     stay("D", "18:00"),
   ]
-  expect moves(small_port(), [late("A", "04:00")], 60, booked: booked)
+  expect moves(small_port(), [late("A", clock("04:00"))], 60, booked: booked)
     == [stay("A", "04:00"), stay("B", "08:01", 300), stay("C", "13:02")]
 }
 
 test "two pushes in one replan count toward the same limit" {
-  delays = [late("A", "06:30"), late("B", "07:00")]
+  delays = [late("A", clock("06:30")), late("B", clock("07:00"))]
   expect moves(small_port(), delays, 270)
     == [stay("A", "06:30"), stay("B", "10:31"), stay("C", "14:32"), stay("D", "18:33")]
   expect moves(small_port(), delays, 269)
@@ -186,7 +128,7 @@ test "a ship that would be refused still jumps the queue, whatever the limits" {
   for edit prediction in port.tide[9..] { prediction.height = -1 }
   port.vessels["A"].drafts = drafts_of([(0, 9.5), (1000, 9.5)])
   port.vessels["B"].max_push = 0
-  expect moves(port, [late("A", "03:00")], 60) == [stay("A", "03:00"), stay("B", "20:01")]
+  expect moves(port, [late("A", clock("03:00"))], 60) == [stay("A", "03:00"), stay("B", "20:01")]
 }
 
 test "a ship that found no berth gets the room that a later push opens" {
@@ -198,7 +140,12 @@ test "a ship that found no berth gets the room that a later push opens" {
 
   // E is taken first. Its booking is off the quay, and its work is too long for any gap.
   port.vessels["E"] = Vessel { ..ship("02:00"), cargo: cargo_of([(0, 0), (330, 1000)]) }
-  expect moves(port, [late("A", "03:00")], 418, booked: others + [stay("E", "02:00", 330, 110)])
+  expect moves(
+    port,
+    [late("A", clock("03:00"))],
+    418,
+    booked: others + [stay("E", "02:00", 330, 110)],
+  )
     == [
       stay("A", "03:00"),
       stay("B", "07:01"),
@@ -224,7 +171,8 @@ test "a booking is lengthened only if it stays clear of one that's kept" {
 test "a booking isn't lengthened into low water, or if the ship can't come by then" {
   var port = two_ships()
   booked = [stay("A", "10:00"), stay("B", "19:00")]
-  expect moves(port, [overrun, late("A", "10:01")], 0, booked: booked) == [stay("A", "10:01", 270)]
+  expect moves(port, [overrun, late("A", clock("10:01"))], 0, booked: booked)
+    == [stay("A", "10:01", 270)]
 
   port.tide[15].height = -1
   port.vessels["A"].drafts = drafts_of([(0, 9.5), (1000, 9.5)])
@@ -232,7 +180,7 @@ test "a booking isn't lengthened into low water, or if the ship can't come by th
 }
 
 test "of two longer stays that clash, the earlier stands, or in a tie the first listed" {
-  delays = [overrun, stopped("B")]
+  delays = [overrun, stop("B", 60, 30)]
   expect moves(two_ships(), delays, 0, booked: [stay("A", "14:01"), stay("B", "10:00")])
     == [stay("A", "02:00", 270), stay("B", "10:00", 270)]
   expect moves(two_ships(), delays, 0, booked: [stay("B", "10:00"), stay("A", "10:00")])
@@ -240,7 +188,7 @@ test "of two longer stays that clash, the earlier stands, or in a tie the first 
 }
 
 test "a booking is lengthened before any ship is placed, and may then be pushed" {
-  delays = [late("A", "06:00"), stopped("B")]
+  delays = [late("A", clock("06:00")), stop("B", 60, 30)]
   booked = [stay("A", "02:00"), stay("B", "10:00")]
   expect moves(two_ships(), delays, 0, booked: booked)
     == [stay("B", "10:00", 270), stay("A", "14:31")]

@@ -1,29 +1,15 @@
 // Examples of ships that would rather wait for their usual positions.
 
-import ./plan { Booking, Plan }
-import ./planner { make_plan }
 import ./checker { check_plan }
-import ./samples { drafts_of, quay_of, tide_of }
-import ./scenario { Scenario }
-import ./turns { clock, late, moves, ship, small_port, stay }
-import ./units { Distance }
-
-// Two ships fit at a time.
-pub fn port_with(usual: [(Text, Distance)], names: [Text] = ["A", "B", "C"]) -> Scenario {
-  var vessels = Map.of(names, name => (name, ship("02:00")))
-  for (name, position) in usual { vessels[name].usual_position = position }
-  Scenario { ..small_port(), quay: quay_of([(0, 200, 10)]), vessels }
+import ./planner { make_plan }
+import ./samples {
+  clock, crowded_port, drafts_of, late, moves, plain_bookings, plan_of, port_with, quay_of, stay,
+  tide_of,
 }
+import ./scenario { Scenario }
 
 fn closing_at(time: Str, port: Scenario) -> Scenario {
   Scenario { ..port, tide: tide_of([(clock("00:00"), 0), (clock(time), 0)]) }
-}
-
-fn plan_of(bookings: [(Text, Booking)]) -> Plan { Plan { bookings: Map.of_pairs(bookings) } }
-
-// The plan if no ship has a usual position.
-pub fn plain_bookings() -> List<(Text, Booking)> {
-  [stay("A", "02:00"), stay("B", "02:00", position: 110), stay("C", "06:01")]
 }
 
 expect make_plan(port_with([])) == plan_of(plain_bookings())
@@ -66,21 +52,22 @@ test "a booking elsewhere is no fault, and a replan keeps it" {
 
 test "a ship that loses a booking elsewhere goes to its usual position, unless it keeps its turn" {
   port = port_with([("B", 10)])
-  expect moves(port, [late("B", "03:00")], 0, booked: plain_bookings()) == [stay("B", "10:02")]
-  expect moves(port, [late("B", "03:00")], 60, booked: plain_bookings())
+  expect moves(port, [late("B", clock("03:00"))], 0, booked: plain_bookings())
+    == [stay("B", "10:02")]
+  expect moves(port, [late("B", clock("03:00"))], 60, booked: plain_bookings())
     == [stay("B", "03:00", position: 110)]
 }
 
 test "a ship is pushed at its booked position, even if its usual one is free" {
-  expect moves(port_with([("C", 110)]), [late("A", "03:00")], 60, booked: plain_bookings())
+  expect moves(port_with([("C", 110)]), [late("A", clock("03:00"))], 60, booked: plain_bookings())
     == [stay("A", "03:00"), stay("C", "07:01")]
 }
 
 test "ships may share a usual position, and a push is weighed against the wait for it" {
   port = port_with([("A", 10), ("B", 10)], ["A", "B"])
   expect make_plan(port) == plan_of([stay("A", "02:00"), stay("B", "06:01")])
-  expect moves(port, [late("A", "03:00")], 0) == [stay("A", "10:02")]
-  expect moves(port, [late("A", "03:00")], 60) == [stay("A", "03:00"), stay("B", "07:01")]
+  expect moves(port, [late("A", clock("03:00"))], 0) == [stay("A", "10:02")]
+  expect moves(port, [late("A", clock("03:00"))], 60) == [stay("A", "03:00"), stay("B", "07:01")]
 }
 
 test "a new ship waits for its usual position, and nobody else moves" {
@@ -118,19 +105,9 @@ test "a ship that jumps the queue takes its usual position, as does the one that
 
 test "a ship whose usual position has no free room keeps its turn, before it goes elsewhere" {
   port = closing_at("12:00", port_with([("A", 10), ("B", 10)], ["A", "B"]))
-  expect moves(port, [late("A", "03:00")], 60) == [stay("A", "03:00"), stay("B", "07:01")]
-  expect moves(port, [late("A", "03:00")], each(0, 59)) == [stay("A", "03:00", position: 110)]
-}
-
-// A and C float only until 07:00, and C's usual position is in the way of both the others.
-pub fn crowded_port() -> Scenario {
-  var port = port_with([("A", 110), ("C", 60)])
-  for edit prediction in port.tide[7..] { prediction.height = -1 }
-  for name in ["A", "C"] {
-    port.vessels[name].drafts = drafts_of([(0, 9.5), (1000, 9.5)])
-  }
-
-  port
+  expect moves(port, [late("A", clock("03:00"))], 60) == [stay("A", "03:00"), stay("B", "07:01")]
+  expect moves(port, [late("A", clock("03:00"))], each(0, 59))
+    == [stay("A", "03:00", position: 110)]
 }
 
 test "a ship that can't jump the queue at its usual position tries as it would with none" {
