@@ -1,4 +1,6 @@
-// A plan in the making, on which ships are placed and moved.
+// A plan in the making. This file puts ships in free room. There are two ways to move one that's
+// already there: jumping.stet for a ship that would be refused, and pushing.stet for one that would
+// lose its turn.
 
 import ./allowed { is_allowed, is_allowed_alone, is_open }
 import ./checker { problems_alone }
@@ -13,7 +15,7 @@ import ./search {
 import ./space { Footprint }
 import ./units { Minutes, PushLimit }
 
-part pushing, proofs/board, proofs/pushing
+part jumping, pushing, proofs/board, proofs/pushing
 
 internal type Board {
   pub readonly now: Minutes,  // No ship is placed before this.
@@ -115,7 +117,7 @@ internal fn Board.serve(
   // With nobody to place, the ships that were refused earlier would only try again in vain.
   if queue.is_empty() { return }
   @place_all(scenario, queue, edit refused)
-  @make_room(scenario, edit refused)
+  @jump_queue(scenario, edit refused)
 }
 
 // Places the ships in the order given, and refuses those that it can't.
@@ -145,142 +147,6 @@ internal fn Board.place_all(
   }
 }
 
-// Moves placed ships to let in those that were refused.
-fn Board.make_room(edit self, scenario: Scenario, edit refused: Map<Text, Refusal>) {
-  proved require @is_settled(scenario, refused)
-  claim @is_settled(scenario, refused)
-  claim if (old refused).is_empty() { identical(self, old self) }
-  claim every name: Text {
-    (@has(name) or refused.has(name)) == ((old self).has(name) or (old refused).has(name))
-  }
-
-  claim every name: Text {
-    if (old self).has(name) { @has(name) }
-  }
-
-  // Moving ships for one may open a berth for another, so this goes on until a round changes
-  // nothing.
-  while @retry(scenario, edit refused, :jumping_the_queue) {
-    _ = @retry(scenario, edit refused, :in_free_room)
-  }
-}
-
-type Way = in_free_room | jumping_the_queue
-
-// Tries once more for each ship that lacked room, and returns whether any got in.
-fn Board.retry(edit self, scenario: Scenario, edit refused: Map<Text, Refusal>, way: Way) -> Bool {
-  proved require @is_sound(scenario),
-    every name, refusal in refused { @has_reason(scenario, name, refusal) }
-  claim @is_sound(scenario)
-    and every name, refusal in refused { @has_reason(scenario, name, refusal) }
-  claim if way == :in_free_room { @is_settled(scenario, refused) }
-  claim if result { not (old refused).is_empty() }
-  claim if not result { identical(self, old self) and refused == old refused }
-  claim every name: Text {
-    (@has(name) or refused.has(name)) == ((old self).has(name) or (old refused).has(name))
-  }
-
-  claim every name: Text {
-    if (old self).has(name) { @has(name) }
-  }
-
-  var left = Map<Text, Refusal>(), has_changed = false
-  for name, refusal in refused {
-    invariant @is_sound(scenario) and @now == old @now
-    invariant every other, reason in left { refused.get(other) == reason and not _rest.has(other) }
-    invariant every other: Text {
-      @has(other)
-        == ((old self).has(other)
-          or (refused.has(other) and not _rest.has(other) and not left.has(other)))
-    }
-
-    invariant if way == :in_free_room {
-      every other, _ in left { @is_full_for(scenario, other) }
-    }
-
-    invariant has_changed
-      or (identical(self, old self)
-        and every other, _ in refused { _rest.has(other) or left.has(other) })
-
-    got_in = refusal == :no_room and match way {
-      :in_free_room => @place(scenario, name)
-      :jumping_the_queue => @make_room_for(scenario, name)
-    }
-
-    if got_in { has_changed = true } else { left[name] = refusal }
-  }
-
-  refused = left
-  has_changed
-}
-
-// Gives a ship the berth that it would have if it went first. If it can't have that at its usual
-// position, it gets the try that it would have with none.
-fn Board.make_room_for(edit self, scenario: Scenario, name: Text) -> Bool {
-  proved require not @has(name), @is_sound(scenario)
-  claim @is_sound(scenario) and (result or identical(self, old self))
-
-  // Nobody is moved for a ship that has a berth open to it.
-  claim @adds_to(old self) or (old self).is_full_for(scenario, name)
-  claim every other: Text {
-    @has(other) == ((old self).has(other) or (result and other == name))
-  }
-
-  vessel = scenario.vessels[name]
-  arrived = @footprints_of([])
-  usual = find_usual_berth(scenario, vessel, arrived, @now)
-  if usual is some(booking) and @jump_to(scenario, name, booking) { return true }
-  earliest = find_earliest_berth(scenario, vessel, arrived, @now) else return false
-  earliest != usual and @jump_to(scenario, name, earliest)
-}
-
-// Gives a ship this booking, provided that all the ships in its way can go elsewhere. So nobody
-// loses a berth by it, though some may wait longer.
-fn Board.jump_to(edit self, scenario: Scenario, name: Text, booking: Booking) -> Bool {
-  proved require not @has(name), @is_sound(scenario)
-  proved require scenario.vessels.get(name) is some(vessel)
-    and could_have(scenario, vessel, @now, booking)
-    and every _, ship in @fixed { not ship.footprint.overlaps(Footprint(vessel, booking)) }
-  claim @is_sound(scenario) and (result or identical(self, old self))
-  claim @adds_to(old self) or (old self).is_full_for(scenario, name)
-  claim every other: Text {
-    @has(other) == ((old self).has(other) or (result and other == name))
-  }
-
-  var trial = Board { now: @now, fixed: @fixed }
-  trial.placed[name] = Placed(scenario.vessels[name], booking)
-  wanted = trial.placed[name].footprint
-
-  var displaced = List<Text>()
-  for other, ship in @placed {
-    invariant trial.is_sound(scenario) and trial.now == @now and identical(trial.fixed, @fixed)
-    invariant every each: Text {
-      (trial.placed.has(each) or displaced.has(each))
-        == (each == name or (@placed.has(each) and not _rest.has(each)))
-    }
-
-    invariant trial.placed[name].footprint == wanted
-    invariant every each, kept in trial.placed { each == name or @placed.get(each) == kept }
-    invariant every each in displaced { not trial.placed.has(each) and not _rest.has(each) }
-
-    if ship.footprint.overlaps(wanted) { displaced.push(other) } else { trial.placed[other] = ship }
-  }
-
-  queue = by_earliest_arrival(scenario, displaced)
-  for done, other in queue {
-    invariant trial.is_sound(scenario) and trial.now == @now and identical(trial.fixed, @fixed)
-    invariant every each: Text {
-      (trial.placed.has(each) or queue[done..].has(each)) == (each == name or @placed.has(each))
-    }
-
-    if not trial.place(scenario, other) { return false }
-  }
-
-  // A move that was made for another ship may have opened a berth, and then nobody need move.
-  if not @place(scenario, name) { self = trial }
-  true
-}
-
 internal fn by_earliest_arrival(scenario: Scenario, names: [Text]) -> List<Text> {
   claim every name: Text { result.has(name) == names.has(name) }
   claim if has_no_repeats(names) { has_no_repeats(result) }
@@ -288,6 +154,7 @@ internal fn by_earliest_arrival(scenario: Scenario, names: [Text]) -> List<Text>
   names.sorted_by(name => scenario.vessels[name].earliest_arrival.minute)
 }
 
+// Puts a ship in free room, and returns whether there was any.
 fn Board.place(edit self, scenario: Scenario, name: Text) -> Bool {
   proved require not @fixed.has(name), @is_sound(scenario)
   claim @is_sound(scenario)
@@ -318,8 +185,11 @@ fn Board.taken(self) -> List<Footprint> {
     any name: Text { @ship(name)?.footprint == footprint }
   }
 
-  @fixed.map((_, ship) => ship.footprint) + @placed.map((_, ship) => ship.footprint)
+  @taken_by_arrived() + @placed.map((_, ship) => ship.footprint)
 }
+
+// The room that's taken by the ships that have arrived.
+fn Board.taken_by_arrived(self) -> List<Footprint> { @fixed.map((_, ship) => ship.footprint) }
 
 // Returns the bookings in order of arrival.
 internal fn Board.bookings(self) -> Map<Text, Booking> {

@@ -158,7 +158,7 @@ fn Board.footprints_of(self, names: [Text]) -> List<Footprint> {
     }
   }
 
-  @fixed.map((_, ship) => ship.footprint) + names.filter_map(name => @placed.get(name)?.footprint)
+  @taken_by_arrived() + names.filter_map(name => @placed.get(name)?.footprint)
 }
 
 // Puts back the booking that a ship holds. Its limit counts from the one in the old plan.

@@ -65,6 +65,23 @@ spec fn Board.has_reason(self, scenario: Scenario, name: Text, refusal: Refusal)
     and (refusal == :no_room or never_fits(scenario, vessel, @now))
 }
 
+spec fn Board.has_reasons(self, scenario: Scenario, refused: Map<Text, Refusal>) -> Bool {
+  every name, refusal in refused { @has_reason(scenario, name, refusal) }
+}
+
+// The same ships are booked or refused as before, and each that had a berth still has one.
+spec fn Board.only_lets_in(
+  self,
+  refused: Map<Text, Refusal>,
+  earlier: Board,
+  refused_earlier: Map<Text, Refusal>,
+) -> Bool {
+  every name: Text {
+    (@has(name) or refused.has(name)) == (earlier.has(name) or refused_earlier.has(name))
+      and if earlier.has(name) { @has(name) }
+  }
+}
+
 spec fn never_fits(scenario: Scenario, vessel: Vessel, now: Minutes) -> Bool {
   opaque
   every booking: Booking { not could_have(scenario, vessel, now, booking) }
