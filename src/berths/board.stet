@@ -10,7 +10,8 @@ import ./refusals { could_have, is_true_reason, refuses_truly }
 import ./safety
 import ./scenario { Scenario, Vessel }
 import ./search {
-  Slot, explain_refusal, find_berth, find_earliest_berth, find_time, find_usual_berth,
+  Slot, explain_refusal, find_berth, find_earliest_berth, find_first_choice, find_last_resort,
+  find_time, find_usual_berth,
 }
 import ./space { Footprint }
 import ./units { Minutes, PushLimit }

@@ -5,7 +5,7 @@ part of board
 // Places the ships in the order given, each in its old turn if that stands, and else in free room.
 // It returns those that got neither, which aren't refused yet, since a later push may open room for
 // them.
-internal fn Board.keep_turns(
+internal fn Board.place_all_with_pushing(
   edit self,
   scenario: Scenario,
   previous: Plan,
@@ -36,13 +36,14 @@ internal fn Board.keep_turns(
       if @has(other) { (old self).has(other) or queue[..done].has(other) }
     }
 
-    @keep_turn(scenario, previous, line, name, push)
+    @place_with_pushing(scenario, previous, line, name, push)
   }
 
   queue.filter(name => not @has(name))
 }
 
-fn Board.keep_turn(
+// Puts one ship in its old turn if that stands, and else in any free room.
+fn Board.place_with_pushing(
   edit self,
   scenario: Scenario,
   previous: Plan,
@@ -58,16 +59,17 @@ fn Board.keep_turn(
   }
 
   vessel = scenario.vessels[name]
-  in_free_room = find_berth(scenario, vessel, @taken(), @now)
+  taken = @taken()
 
-  // Room away from its usual position is a last resort, so the turn isn't weighed against that.
-  is_elsewhere = vessel.usual_position is some(usual) and in_free_room?.position != usual
-  to_beat = if is_elsewhere { none } else { in_free_room }
-  if @try_turn(scenario, previous, line, name, push, to_beat) is some(moves) {
+  // Its turn only has to beat its first choice of free room, and comes before its last resort.
+  first_choice = find_first_choice(scenario, vessel, taken, @now)
+  if @try_turn(scenario, previous, line, name, push, first_choice) is some(moves) {
     @move_all(scenario, moves)
-  } else if in_free_room is some(booking) {
-    @placed[name] = Placed(vessel, booking)
+    return
   }
+
+  booking = first_choice else find_last_resort(scenario, vessel, taken, @now) else return
+  @placed[name] = Placed(vessel, booking)
 }
 
 fn Board.move_all(edit self, scenario: Scenario, moves: Map<Text, Placed>) {
@@ -89,7 +91,8 @@ fn Board.move_all(edit self, scenario: Scenario, moves: Map<Text, Placed>) {
   }
 }
 
-// Returns where the ship and those that it pushes would go, or none if that doesn't stand.
+// Returns where the ship and those that it pushes would go. It's none if one of them finds no time
+// within its limit, or the pushes aren't worth it.
 fn Board.try_turn(
   self,
   scenario: Scenario,
@@ -97,7 +100,7 @@ fn Board.try_turn(
   line: [Text],
   name: Text,
   push: PushLimit,
-  in_free_room: Booking?,
+  first_choice: Booking?,
 ) -> Map<Text, Placed>? {
   proved require @is_sound(scenario), @is_lined_up(line), not @has(name)
   claim if result is some(moves) {
@@ -107,7 +110,7 @@ fn Board.try_turn(
   claim if result is some(moves) { @pushes_for(scenario, previous, push, name, moves) }
 
   turn = line.find(name) else panic("it had a booking")
-  var ahead = @footprints_of(line[..turn])
+  var ahead = @taken_ahead(line[..turn])
   vessel = scenario.vessels[name]
   was = previous.bookings[name]
   booking = try find_time(scenario, vessel, ahead, Slot {
@@ -141,17 +144,18 @@ fn Board.try_turn(
       moves[other] = ship
 
       // Further pushes could only add more, and they might run through the whole plan.
-      if not is_worth_it(booking, in_free_room, added_minutes) { return none }
+      if not is_worth_it(booking, first_choice, added_minutes) { return none }
     }
 
     ahead.push(ship.footprint)
   }
 
-  if is_worth_it(booking, in_free_room, added_minutes) { moves } else { none }
+  if is_worth_it(booking, first_choice, added_minutes) { moves } else { none }
 }
 
-// The room that's taken by the ships that have arrived, and by any of these that hold a berth.
-fn Board.footprints_of(self, names: [Text]) -> List<Footprint> {
+// The room that's taken ahead of a ship: by those that have arrived, and by any that hold a berth
+// among `names`, which come before it in the line.
+fn Board.taken_ahead(self, names: [Text]) -> List<Footprint> {
   claim every name: Text {
     if @ship(name) is some(ship) and (@fixed.has(name) or names.has(name)) {
       result.has(ship.footprint)
@@ -184,7 +188,9 @@ fn pushed(
   })
 }
 
-fn is_worth_it(in_turn: Booking, in_free_room: Booking?, added_minutes: Int) -> Bool {
-  otherwise = in_free_room else return true
+// The pushes have to add fewer minutes than the ship gains over its first choice of free room. If
+// that can't be had, any pushes are worth it.
+fn is_worth_it(in_turn: Booking, first_choice: Booking?, added_minutes: Int) -> Bool {
+  otherwise = first_choice else return true
   added_minutes < otherwise.arrival.minute - in_turn.arrival.minute
 }

@@ -91,7 +91,12 @@ fn rebook(
   }
 
   queue = by_earliest_arrival(scenario, displaced)
-  unplaced = if push > 0 { board.keep_turns(scenario, previous, queue, push) } else { queue }
+  unplaced = if push > 0 {
+    board.place_all_with_pushing(scenario, previous, queue, push)
+  } else {
+    queue
+  }
+
   board.serve(scenario, unplaced, edit refused)
 }
 

@@ -41,8 +41,39 @@ pub fn find_berth(
     }
   }
 
-  find_usual_berth(scenario, vessel, taken, now)
-    else find_earliest_berth(scenario, vessel, taken, now)
+  find_first_choice(scenario, vessel, taken, now)
+    else find_last_resort(scenario, vessel, taken, now)
+}
+
+// Returns the berth that a ship wants: the earliest at its usual position, or if it has none, the
+// earliest anywhere.
+pub fn find_first_choice(
+  scenario: Scenario,
+  vessel: Vessel,
+  taken: [Footprint],
+  now: Minutes,
+) -> Booking? {
+  proved require vessel.arrived is none
+
+  if vessel.usual_position is none {
+    find_earliest_berth(scenario, vessel, taken, now)
+  } else {
+    find_usual_berth(scenario, vessel, taken, now)
+  }
+}
+
+// Returns what's left for a ship that can't have its first choice. One with no usual position has
+// already looked everywhere.
+pub fn find_last_resort(
+  scenario: Scenario,
+  vessel: Vessel,
+  taken: [Footprint],
+  now: Minutes,
+) -> Booking? {
+  proved require vessel.arrived is none
+
+  if vessel.usual_position is none { return none }
+  find_earliest_berth(scenario, vessel, taken, now)
 }
 
 // Returns the earliest allowed booking from `now` on at the ship's usual position, if it has one.
