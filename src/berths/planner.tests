@@ -1,6 +1,7 @@
 import random
 import ./delays { Delay, Stoppage, with_delays }
 import ./model
+import ./replan_model { arrived_bookings }
 import ./samples {
   arrived, at, booking_of, calm_port, cargo_of, coaster, drafts_of, late, plan_of, quay_of, stop,
   tide_of,
@@ -265,14 +266,7 @@ test "the model allows each new plan, and agrees with each refusal or failure" (
   delays = model.random_delays(edit rng, port)
   delayed = model.delayed(port, delays)
   now = rng.below(30)
-  var alongside = Map<Text, Booking>()
-  for name, was in previous.bookings {
-    vessel = delayed.vessels[name]
-    if vessel.earliest_arrival.minute <= was.arrival.minute <= now {
-      alongside[name] = Booking { ..was, departure: at(was.arrival.minute + vessel.work_minutes()) }
-    }
-  }
-
+  alongside = arrived_bookings(delayed, previous, now)
   if not model.allows_all(delayed, alongside) {
     expect replan(with_delays(port, delays), previous, at(now), push: 0) fails UnsafeAlongside {
       ..,
