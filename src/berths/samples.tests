@@ -81,6 +81,39 @@ pub fn arrived(vessel: Text, minute: Minutes) -> Delay {
   :arrived(Arrived { vessel, time: at(minute) })
 }
 
+// One ship fits at a time, and only the first 150 minutes have water for a deep one.
+pub fn falling_tide(vessels: [(Text, Vessel)]) -> Scenario {
+  Scenario {
+    ..calm_port(vessels),
+    quay: quay_of([(0, 100, 7)]),
+    tide: tide_of([(0, 3), (150, 3), (151, 0), (1000, 0)]),
+  }
+}
+
+pub fn deep(earliest: Minutes) -> Vessel {
+  Vessel { ..coaster(earliest), drafts: drafts_of([(0, 8), (1000, 9)]) }
+}
+
+pub fn three_in_line() -> Scenario {
+  falling_tide([("A", coaster()), ("B", coaster()), ("C", coaster())])
+}
+
+// The stays of coasters that follow each other in one place.
+pub const first_turn = booking_of(5, 0, 100)
+pub const second_turn = booking_of(5, 101, 201)
+pub const third_turn = booking_of(5, 202, 302)
+pub const fourth_turn = booking_of(5, 303, 403)
+
+// Replans those three ships, booked in the first three turns, after one delay.
+pub fn replan_three(delay: Delay, now: Minutes) -> Plan {
+  replan(
+    with_delays(three_in_line(), [delay]),
+    plan_of([("A", first_turn), ("B", second_turn), ("C", third_turn)]),
+    at(now),
+    push: 0,
+  )
+}
+
 // A time on 6 January 2027.
 pub fn clock(time: Str) -> Minutes {
   Time.read("2027-01-06T{time}:00Z")?.minute else panic("that's a time")
@@ -120,6 +153,9 @@ pub fn stay(
 ) -> (Text, Booking) {
   (name, booking_of(position, clock(from), clock(from) + minutes))
 }
+
+// Half an hour more for ship A.
+pub const overrun = stop("A", 60, 30)
 
 // Two ships fit at a time.
 pub fn port_with(usual: [(Text, Distance)], names: [Text] = ["A", "B", "C"]) -> Scenario {

@@ -1,10 +1,13 @@
-// Examples of ships that would rather wait for their usual positions.
+// Ships that would rather wait for their usual positions.
 
+import random
 import ./checker { check_plan }
-import ./planner { make_plan }
+import ./model
+import ./planner { make_plan, replan }
+import ./random_days { each_round }
 import ./samples {
-  clock, crowded_port, drafts_of, late, moves, plain_bookings, plan_of, port_with, quay_of, stay,
-  tide_of,
+  at, clock, crowded_port, drafts_of, late, moves, plain_bookings, plan_of, port_with, quay_of,
+  stay, tide_of,
 }
 import ./scenario { Scenario }
 
@@ -113,4 +116,26 @@ test "a ship whose usual position has no free room keeps its turn, before it goe
 test "a ship that can't jump the queue at its usual position tries as it would with none" {
   expect make_plan(crowded_port())
     == plan_of([stay("A", "02:00", position: 110), stay("C", "02:00"), stay("B", "06:01")])
+}
+
+test "a ship that a plan refuses would also be refused with no usual position" (seed: u64) {
+  var rng = random.new(seed)
+  for _ in 0..20 {
+    var port = model.busy_port(edit rng)
+    model.give_usual_positions(edit rng, edit port)
+    plan = make_plan(port)
+    for name, _ in plan.refused {
+      expect make_plan(model.without_usual_position(port, name)) == plan
+    }
+  }
+}
+
+test "a ship that a replan refuses would also be refused with no usual position" (seed: u64) {
+  each_round(seed, round => {
+    for name, _ in round.plan.refused {
+      if round.port.vessels[name].usual_position is none { continue }
+      port = model.without_usual_position(round.port, name)
+      expect replan(port, round.previous, at(round.now), round.push) == round.plan
+    }
+  })
 }

@@ -163,11 +163,11 @@ test "ships that have left block a replan once their tide is dropped, until they
 
 test "a ship that's only taken to have arrived can block a replan, until it's reported late"
     with scenarios {
-  overrun = stop("A", 60, 60)
+  stoppage = stop("A", 60, 60)
   with_plain_plan(() => {
-    expect replan_at("06:10", [overrun]) == no_plan_because(["C overlaps A, clearances included"])
+    expect replan_at("06:10", [stoppage]) == no_plan_because(["C overlaps A, clearances included"])
 
-    mended = replan_at("06:10", [overrun, late("C", clock("06:10"))])
+    mended = replan_at("06:10", [stoppage, late("C", clock("06:10"))])
     expect mended.exit_code == 0
     expect stays(mended)
       == ["A 10 06T02:00 06T07:00", "B 110 06T02:00 06T06:00", "C 110 06T06:10 06T10:10"]

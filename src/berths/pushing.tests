@@ -1,13 +1,11 @@
-// Examples of a delayed ship keeping its turn.
+// Examples of a delayed ship that keeps its turn by pushing back those behind it.
 
 import ./changes { changes_between }
 import ./delays { with_delays }
-import ./plan { Plan }
 import ./planner { make_plan, replan }
 import ./samples {
-  at, cargo_of, clock, drafts_of, late, moves, quay_of, ship, small_port, stay, stop, tide_of,
+  at, cargo_of, clock, drafts_of, late, moves, overrun, quay_of, ship, small_port, stay, tide_of,
 }
-import ./scenario { Scenario, Vessel }
 
 expect make_plan(small_port()).bookings
   == Map.of_pairs([stay("A", "02:00"), stay("B", "06:01"), stay("C", "10:02"), stay("D", "16:00")])
@@ -43,8 +41,6 @@ test "a push has to save more minutes than it adds" {
     == [stay("A", "06:00"), stay("B", "10:01"), stay("C", "14:02")]
   expect moves(port, [late("A", clock("06:01"))], 600) == [stay("A", "14:03")]
 }
-
-const overrun = stop("A", 60, 30)
 
 test "a ship that's displaced by an overrun keeps its turn" {
   expect moves(small_port(), [overrun], 30, now: "03:00")
@@ -123,14 +119,6 @@ test "nobody is pushed for a new ship, or one that was refused before" {
   expect changes.map(change => change.after) == [:booked(stay("E", "20:01").1)]
 }
 
-test "a ship that would be refused still jumps the queue, whatever the limits" {
-  var port = small_port()
-  for edit prediction in port.tide[9..] { prediction.height = -1 }
-  port.vessels["A"].drafts = drafts_of([(0, 9.5), (1000, 9.5)])
-  port.vessels["B"].max_push = 0
-  expect moves(port, [late("A", clock("03:00"))], 60) == [stay("A", "03:00"), stay("B", "20:01")]
-}
-
 test "a ship that found no berth gets the room that a later push opens" {
   var port = small_port()
   port.tide = tide_of([(clock("00:00"), 0), (clock("21:01") + 240, 0)])
@@ -153,45 +141,4 @@ test "a ship that found no berth gets the room that a later push opens" {
       stay("C", "17:00"),
       stay("D", "21:01"),
     ]
-}
-
-fn two_ships() -> Scenario {
-  var port = small_port()
-  port.vessels.retain((name, _) => name == "A" or name == "B")
-  port
-}
-
-test "a booking is lengthened only if it stays clear of one that's kept" {
-  expect moves(two_ships(), [overrun], 0, booked: [stay("A", "10:00"), stay("B", "14:31")])
-    == [stay("A", "10:00", 270)]
-  expect moves(two_ships(), [overrun], 0, booked: [stay("A", "10:00"), stay("B", "14:30")])
-    == [stay("A", "02:00", 270)]
-}
-
-test "a booking isn't lengthened into low water, or if the ship can't come by then" {
-  var port = two_ships()
-  booked = [stay("A", "10:00"), stay("B", "19:00")]
-  expect moves(port, [overrun, late("A", clock("10:01"))], 0, booked: booked)
-    == [stay("A", "10:01", 270)]
-
-  port.tide[15].height = -1
-  port.vessels["A"].drafts = drafts_of([(0, 9.5), (1000, 9.5)])
-  expect moves(port, [overrun], 0, booked: booked) == [stay("A", "02:00", 270)]
-}
-
-test "of two longer stays that clash, the earlier stands, or in a tie the first listed" {
-  delays = [overrun, stop("B", 60, 30)]
-  expect moves(two_ships(), delays, 0, booked: [stay("A", "14:01"), stay("B", "10:00")])
-    == [stay("A", "02:00", 270), stay("B", "10:00", 270)]
-  expect moves(two_ships(), delays, 0, booked: [stay("B", "10:00"), stay("A", "10:00")])
-    == [stay("A", "02:00", 270), stay("B", "10:00", 270)]
-}
-
-test "a booking is lengthened before any ship is placed, and may then be pushed" {
-  delays = [late("A", clock("06:00")), stop("B", 60, 30)]
-  booked = [stay("A", "02:00"), stay("B", "10:00")]
-  expect moves(two_ships(), delays, 0, booked: booked)
-    == [stay("B", "10:00", 270), stay("A", "14:31")]
-  expect moves(two_ships(), delays, 1, booked: booked)
-    == [stay("A", "06:00"), stay("B", "10:01", 270)]
 }
