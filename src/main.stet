@@ -1,7 +1,7 @@
 // The command `berth`, which runs the library on JSON files.
 
 import berths {
-  ArrivalError, Curve, Delay, Plan, Prediction, PushLimit, Scenario, Time, UnsafeAlongside,
+  ArrivalError, Booking, Curve, Delay, Plan, Prediction, PushLimit, Scenario, Time, UnsafeAlongside,
   changes_between, check_plan, first_gap, make_plan, replan, with_delays,
 }
 import cli
@@ -31,7 +31,11 @@ Replan is cli.Cli { now as "--now TIME", push as "--push MINUTES" }
 
 type Failure = bad_input(Text) | lost_output(Text)
 
-const needs_attention: u8 = 1
+// The exit codes. `cli.report` gives the one for bad input too.
+const all_is_well: u8 = 0
+const needs_attention: u8 = 1  // A ship was refused, a plan has problems, or two plans differ.
+const bad_input: u8 = 2
+const lost_output: u8 = 3
 const no_safe_plan: u8 = 4
 
 fn read<T: Json + Owned>(file: cli.File) -> T { decode<T>(file, read_bytes(file)) }
@@ -79,19 +83,30 @@ fn print(text: Str) {
   io.write_stdout("{text}\n") catch e { fail Failure.lost_output("output was lost: {e}") }
 }
 
-fn print_plan(scenario: Scenario, previous: Plan, plan: Plan) -> u8 {
-  print(json.pretty(json.encode(plan)))
+fn print_plan(plan: Plan) { print(json.pretty(json.encode(plan))) }
+
+fn report_refusals(plan: Plan) {
   for name, refusal in plan.refused { complain("{name} is refused: {refusal.reason}") }
-  for name, booking in plan.bookings {
-    usual = scenario.vessels[name].usual_position else continue
-    if booking.position != usual and previous.bookings.get(name) != booking {
+}
+
+// Names each of these bookings that's away from its ship's usual position.
+fn report_unusual_positions(scenario: Scenario, bookings: Map<Text, Booking>) {
+  for name, booking in bookings {
+    if scenario.vessels[name].usual_position is some(usual) and booking.position != usual {
       complain(
         "{name} is booked at {booking.position} m, away from its usual position at {usual} m"
       )
     }
   }
+}
 
-  if plan.refused.is_empty() { 0 } else { needs_attention }
+fn new_or_changed(previous: Plan, take bookings: Map<Text, Booking>) -> Map<Text, Booking> {
+  bookings.retain((name, booking) => previous.bookings.get(name) != booking)
+  bookings
+}
+
+fn exit_code_for(plan: Plan) -> u8 {
+  if plan.refused.is_empty() { all_is_well } else { needs_attention }
 }
 
 fn plan_afresh(scenario: Scenario) -> u8 {
@@ -99,14 +114,17 @@ fn plan_afresh(scenario: Scenario) -> u8 {
     fail Failure.bad_input("{e}: use `replan`, with the plan that booked it")
   }
 
-  print_plan(scenario, Plan { bookings: Map() }, plan)
+  print_plan(plan)
+  report_refusals(plan)
+  report_unusual_positions(scenario, plan.bookings)
+  exit_code_for(plan)
 }
 
 fn check(scenario: Scenario, plan: Plan) -> u8 {
   findings = check_plan(scenario, plan)
   if findings.is_empty() {
     print("The plan is safe: {plan.bookings.size} booked, {plan.refused.size} refused.")
-    return 0
+    return all_is_well
   }
 
   for finding in findings { print(printf.replace_control_chars("{finding}")) }
@@ -125,14 +143,19 @@ fn mend(scenario: Scenario, previous: Plan, options: Replan) -> u8 {
     }
   }
 
-  print_plan(scenario, previous, plan)
+  print_plan(plan)
+  report_refusals(plan)
+
+  // A booking that hasn't changed is no news.
+  report_unusual_positions(scenario, new_or_changed(previous, plan.bookings))
+  exit_code_for(plan)
 }
 
 fn print_changes(before: Plan, after: Plan) -> u8 {
   changes = changes_between(before, after) catch e { fail Failure.bad_input("{e}") }
   if changes.is_empty() {
     print("No changes.")
-    return 0
+    return all_is_well
   }
 
   for change in changes { print(printf.replace_control_chars("{change}")) }
@@ -144,7 +167,7 @@ fn run() -> u8 {
   options = cli.read<Options>("berth", reject_repeats: true, prints_help: false) catch e {
     if e.reason != :help { return cli.report(e) }
     for line in e.help { print("{line}") }
-    return 0
+    return all_is_well
   }
 
   match options.command {
@@ -168,11 +191,11 @@ fn main() -> u8 {
     match failure {
       :bad_input(message) => {
         complain(message)
-        2
+        bad_input
       }
       :lost_output(message) => {
         complain(message)
-        3
+        lost_output
       }
     }
   }
