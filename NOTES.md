@@ -28,6 +28,8 @@ None.
 14. `changes` names every ship whose booking or refusal differs, and no other.
 
 ## Other rules
+
+### Places and water
 - The clearances that face each other add up, and all clearances stay within the quay.
 - A place is free a minute after a departure.
 - A draft table may fall as the weight rises.
@@ -37,34 +39,55 @@ None.
 - A planned stay is as long as the cargo schedule, which has to include any time for mooring. A
   handmade one may be longer, and the ship then keeps its last cargo.
 - The way in from the sea isn't considered, and a ship never shifts along the quay during its stay.
+
+### Planning
 - Ships that can arrive at the same time are served in the order that they're listed. Those that lost
   their bookings in a replan go in the order of those bookings, and those that are moved aside for
   another ship go in the order that they were placed.
-- The command refuses an option that's given twice.
-- A replan fails if a ship that has arrived isn't safe, even one that has since left. If an `arrived`
-  is bad input as well, that's what is reported.
+- Of the spots that are tried at a ship's earliest minute, it gets the shallowest that will do.
+- A usual position reserves nothing, and doesn't change the order in which ships are served. A booking
+  elsewhere is no fault, and isn't brought back if a later move frees the usual position.
+- A ship that jumps the queue tries just one berth at its usual position, and then one with none. Each
+  is the first that it could have with only the ships that have arrived in its way. One that's
+  moved aside for it goes to its own usual position if any time is left there.
+
+### Delays
+- A stoppage may start exactly as the last one ends, and one of 0 minutes is ignored. Only those in the
+  same list are compared, so a second call of `with_delays` doesn't notice a repeat.
+- The weight during a stoppage is rounded up to a kilogram. If that changes it, and the ship's draft
+  table falls anywhere as the weight rises, the table is deepened by its steepest fall per kilogram:
+  1 mm for a real ship. The delay is refused if that takes a draft over 1,000 km.
+- The same `arrived` twice is harmless. One that's bad input is reported before any ship that isn't safe.
 - `arrived` has no position, so `check` and `replan` take the word of the plan that's passed in. If the
   ship lies elsewhere, replan from the plan that it followed.
-- A replan fails if a ship that has tied up clashes with one that's only taken to have arrived, since
-  the other may really be there. If it isn't, report it `late`.
 - The command only takes arrivals from the delays, and not from a scenario file.
-- A ship that has left stays in the plan until it's taken out of the scenario. A ship that's taken
-  out loses its booking, but replanning fails if it's still alongside.
-- A replan keeps each other booking that's still safe, and of two that clash, the earlier. Apart from
-  pushing, it moves a safe one only for a delayed, displaced or new ship that would otherwise be
-  refused. A ship that had a booking never loses it to one that had none, and one that was refused
-  before only gets free room.
-- A booking that a replan has lengthened counts as kept from then on. So a later one isn't lengthened
-  into it, and it can be pushed or moved aside like any other.
+
+### Replanning
+- A ship that has left stays in the plan until it's taken out of the scenario. Any ship that's taken out
+  loses its booking.
+- Bookings are kept, and then lengthened, in order of booked arrival, with ties as the plan lists them.
+  One that has been lengthened counts as kept from then on. So a later one isn't lengthened into it, and
+  it can be pushed or moved aside like any other.
+- In pushing, one ship is ahead of another if it has arrived, or if the old plan has it arriving sooner,
+  or at the same minute and listed first. Those behind are pushed from first to last.
+- A ship that keeps its turn never comes before its old arrival, and its own wait has no limit. It stays
+  for as long as its work, even if a handmade booking was longer.
+- If that ship has a usual position, only free room there counts when its pushes are weighed. It takes
+  room elsewhere only if it can't keep its turn.
 - A ship that lost its booking and has been placed again can be pushed for one that's ahead of it. It
   keeps its new position, and its own wait counts toward its limit.
 - A ship that finds no berth in its turn gets any room that later pushes open, before it jumps the
   queue.
-- Each berth that a ship tries when it jumps the queue is the first that it could have with only the
-  ships that have arrived in its way. It tries just one at its usual position, and one with none.
-- A ship that was placed elsewhere isn't brought back if a later move frees its usual position.
+- Nobody is pushed for a new ship, or one that was refused before.
+
+### The command and the library
+- The command refuses an option that's given twice, and `changes` refuses `--delays`.
+- `--push` and `max_push` are whole minutes, 0 or more. A `usual_position` of `null` is none.
+- A gap in the tide data is bad input wherever it falls, and the command names the first. In the
+  library, `Tide.of` returns none for one, building a `Scenario` with one panics, and `first_gap` says
+  where it is.
+- The lines about usual positions don't change the exit code. A booking counts as changed even if only
+  its times did.
+- `changes` orders names by character code, and prints `No changes.` if there are none.
 - `changes`, `check` and the lines on standard error replace control characters in a name, so each
   ship takes one line.
-- The weight during a stoppage is rounded up to a kilogram. If that changes it, and the ship's draft
-  table falls anywhere as the weight rises, the table is deepened by its steepest fall per kilogram:
-  1 mm for a real ship. The delay is refused if that takes a draft over 1,000 km.

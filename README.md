@@ -1,134 +1,168 @@
 # Tidal berth planner
 
-A library that gives ships a place and a time along one long quay, keeping them apart and afloat as
-the tide moves and their cargo changes. It also checks handmade plans, replans around delays, and
-lists what changed. The command `berth` runs it on JSON files.
+This program is for port planners whose quay is one long wall. It gives each ship a place and a time,
+and keeps the ships apart and afloat as the tide moves and their cargo changes. It also checks handmade
+plans, replans around delays, and lists what changed. It's a library, with a command called `berth`.
 
-## The command
+## An example
+examples/scenario.json describes a quay, two days of tides and five ships. Build the command in this
+folder with `stet build -o tmp/berth`, and ask it for a plan:
 
-    stet build -o tmp/berth
-    tmp/berth plan examples/scenario.json > tmp/plan.json
-    tmp/berth check examples/scenario.json examples/handmade.json
-    tmp/berth replan examples/scenario.json tmp/plan.json --delays examples/delays.json --now 2027-01-06T06:00:00Z > tmp/new.json
-    tmp/berth changes tmp/plan.json tmp/new.json
+```console
+$ tmp/berth plan examples/scenario.json
+{
+  "bookings": {
+    "Bittern": {
+      "position": 10.000,
+      "arrival": "2027-01-06T01:00:00Z",
+      "departure": "2027-01-06T08:00:00Z"
+    },
+    "Aurora": {
+      "position": 160.000,
+      "arrival": "2027-01-06T02:46:00Z",
+      "departure": "2027-01-06T11:46:00Z"
+    },
+    "Corvus": {
+      "position": 160.000,
+      "arrival": "2027-01-06T11:47:00Z",
+      "departure": "2027-01-06T21:47:00Z"
+    },
+    "Dunlin": {
+      "position": 355.000,
+      "arrival": "2027-01-06T11:47:00Z",
+      "departure": "2027-01-06T17:47:00Z"
+    }
+  },
+  "refused": {
+    "Goliath": "too_deep"
+  }
+}
+berth: Goliath is refused: from when it can come until the tide data ends, no place keeps it afloat, even on an empty quay
+```
 
-All four exit with 1 here, since one ship is too deep for this port, the handmade plan has faults and
-the two plans differ.
+A position is the mark on the quay, in metres, where the stern lies. The last line goes to standard
+error. Now suppose that Aurora's loading stops for 90 minutes, and Dunlin can't come until 15:00, as
+examples/delays.json says. Save the plan, replan at 06:00, and see what changed:
+
+```console
+$ tmp/berth plan examples/scenario.json > tmp/plan.json 2> /dev/null
+$ tmp/berth replan examples/scenario.json tmp/plan.json --delays examples/delays.json --now 2027-01-06T06:00:00Z > tmp/new.json 2> /dev/null
+$ tmp/berth changes tmp/plan.json tmp/new.json
+Aurora: 160.000 m, 2027-01-06T02:46:00Z to 2027-01-06T11:46:00Z -> 160.000 m, 2027-01-06T02:46:00Z to 2027-01-06T13:16:00Z
+Corvus: 160.000 m, 2027-01-06T11:47:00Z to 2027-01-06T21:47:00Z -> 160.000 m, 2027-01-06T13:17:00Z to 2027-01-06T23:17:00Z (+90 min)
+Dunlin: 355.000 m, 2027-01-06T11:47:00Z to 2027-01-06T17:47:00Z -> 355.000 m, 2027-01-06T15:00:00Z to 2027-01-06T21:00:00Z (+193 min)
+```
+
+`check` lists what's wrong with a plan that was made by hand:
+
+```console
+$ tmp/berth check examples/scenario.json examples/handmade.json
+Aurora first lacks water at 2027-01-06T07:24:00Z: it needs a depth of 10.513 m, and has 10.500 m
+Dunlin overlaps Aurora, clearances included
+Dunlin overlaps Bittern, clearances included
+Dunlin overlaps Corvus, clearances included
+```
+
+Each of these commands exits with 1.
 
 | Exit code | Meaning |
 |-|-|
-| 0 | Every ship has a berth, the checked plan is safe, or there are no changes |
-| 1 | A plan was printed but a ship was refused, the checked plan has problems, or there are changes |
-| 2 | A file or an option is wrong, or `plan` was given a ship that has tied up |
-| 3 | Output was lost |
-| 4 | A ship that has already arrived isn't safe, so `replan` printed no plan |
+| 0 | Every ship has a berth, the checked plan is safe, or there are no changes. |
+| 1 | A ship was refused, the checked plan has problems, or there are changes. |
+| 2 | A file or an option is wrong, or `plan` was given a ship that has tied up. |
+| 3 | Output was lost. |
+| 4 | A ship that has already arrived isn't safe, so `replan` printed no plan. |
+
+It's proved that the library's plans keep ships apart and afloat, and that its refusals are true.
+Reading the files, and most choices between safe plans, are only tested. The last section says more,
+and NOTES.md has the finest rules.
 
 ## The files
-examples/ has one of each. Lengths are in metres and weights in tonnes, each to three places and up
-to a million. Times are whole minutes with a zone, as in `2027-01-06T08:30:00Z`.
+Lengths are in metres and weights in tonnes, each to three places and up to a million. Times are whole
+minutes with a zone.
 
-**A scenario** has:
-- `quay`: sections that follow each other, each with its least `depth` below the tide's datum.
-- `tide`: predicted heights, in order of time. The tide is taken to follow a straight line from each
-  to the next, so two neighbours may be at most 60 minutes apart. A longer gap is bad input wherever
-  it falls, and the command names the first. The real tide can still dip a little below the line
-  between predictions, which the margin has to cover.
-- `margin`: the least water under any keel.
-- `vessels`, by name. Each has a `length`, a `stern_clearance`, a `bow_clearance` and an
-  `earliest_arrival`. Its `cargo` is the weight aboard at some minutes after it arrives, from minute 0
-  until the work is done, and `drafts` is its table from weight to draft. Both are joined by straight
-  lines too. It may have a `usual_position` and a `max_push`, which are described below.
+**A scenario** has four parts:
+- `quay` lists sections that follow each other, each with its least `depth` below the tide's datum.
+- `tide` lists predicted heights in order, at most 60 minutes apart, which are joined by straight lines.
+- `margin` is the least water under any keel. It has to cover any dip of the real tide below those lines.
+- `vessels` gives each ship's `length`, `stern_clearance`, `bow_clearance` and `earliest_arrival`. Its
+  `cargo` is the weight aboard from minute 0 of its stay until the work is done, and `drafts` is its
+  table from weight to draft. Both are joined by straight lines too.
 
-**A plan** has `bookings` by name, each with an `arrival`, a `departure` and the `position` of the
-stern. The bow points to the quay's higher marks. `refused` gives each other ship's reason:
-`too_long`, `draft_unknown`, `beyond_tide_data`, `too_deep` or `no_room`.
+**A plan** is shown above. Each bow points to the quay's higher marks. A ship is refused as `too_long`,
+`draft_unknown`, `beyond_tide_data`, `too_deep` or `no_room`. **`check` takes refusals on trust,** so a
+plan that passes may refuse a ship that would fit.
 
-**Delays** are a list. A ship is `late` `until` a time, or has a `stoppage` of its cargo work, which
-starts `at_minute` of its schedule and lasts some `minutes`. They aren't saved in the plan, so pass
-all the delays so far, in one file, to each later command. `late` means that the ship hasn't come, so
-a replan may give its place to another. Once it has tied up, add:
+**Delays** are a list. A plan doesn't record them, so pass all the delays so far to each later command,
+or it will judge the undelayed ships. There are three kinds:
+- `late` says that a ship hasn't come, and can't `until` a time.
+- `stoppage` halts its cargo work `at_minute` of its schedule, for some `minutes`. List a ship's
+  stoppages in order and with no overlap, since each `at_minute` includes the stoppages before it.
+- `arrived` says that it tied up at its booked position, whether early or late. That outranks its
+  earliest arrival and every `late`, and its stoppages count from then:
 
-    {"type": "arrived", "vessel": "Aurora", "time": "2027-01-06T03:00:00Z"}
+      {"type": "arrived", "vessel": "Aurora", "time": "2027-01-06T03:00:00Z"}
 
-That says it tied up then, at the position of its booking, whether before or after the booked time.
-It outranks the ship's earliest arrival and every `late` for it. Stoppages count from the real arrival.
-- `replan` keeps the ship there from that time, and replans the others around it. If it came after its
-  booked time, it keeps its booked departure, and otherwise its booked length of stay. Either way it
-  stays on until its work is done. If it isn't safe there, the exit code is 4.
-- `check` reports the ship unless it's booked to arrive at exactly that time.
-- `plan` has no booking to keep, and exits with 2.
-- Two different times for one ship are bad input. In a replan, so is a time after `now`, or a ship
-  with no booking. The same `arrived` twice is harmless.
+## Planning
+Ships are served in the order that they can arrive, and each gets its earliest safe minute. A ship that
+finds no room may *jump the queue*: it takes the berth that it would have had if it went first, provided
+that all the ships in its way can go elsewhere. That gives a good plan, but not always the fullest.
 
-List each ship's stoppages in the order that they happen, since each one's `at_minute` includes the
-stoppages before it. One that starts before an earlier one's end, which is `at_minute` plus `minutes`,
-is bad input, and the command names the ship. Starting exactly then is fine, and stoppages of 0 minutes
-are ignored. **Only stoppages in the same list are compared,** so the library doesn't notice one that's
-repeated or out of order in a second call of `with_delays`.
-
-If a ship hasn't arrived, and its booking is too short for its work, `replan` first tries the same
-position and arrival until the work is done. That stands if it's safe, the ship can come by then, and
-it's clear of the ships that have arrived and all the bookings that the replan keeps. Such ships are
-tried in order of booked arrival, with ties as the plan lists them, before any ship is placed or pushed.
-**Otherwise the ship loses its booking, and may then be booked earlier, even at `now`.**
-
-## Usual positions
-A vessel's `usual_position` is a mark for its stern, written like a booking's `position`, or `null` for
-none. Wherever `plan` or `replan` chooses a position for that ship, it comes at the first minute that's
-safe and free there, even if it could come sooner elsewhere.
-
-**If there's no such minute, it's placed like any other ship,** since a ship is never refused while
-there's a safe berth for it. That happens if the position is off the quay, or is too shallow or taken
-until the tide data ends. It doesn't jump the queue while there's free room elsewhere. One that fails to
-jump the queue at its usual position also gets the try that it would have with none.
-
-For each ship that's booked away from its usual position, the command prints a line on standard error.
-`replan` does so only for bookings that are new or changed, even if just in their times. These lines
-change neither the plan nor the exit code.
+A vessel may have a `usual_position` for its stern. It then waits for the first safe and free minute
+there, even if it could come sooner elsewhere. If there's no such minute, it's placed like any other
+ship. The command names each ship with a new or changed booking elsewhere, on standard error:
 
     berth: A is booked at 10.000 m, away from its usual position at 1100.000 m
 
-A usual position reserves nothing, and doesn't change the order in which ships are served. A booking
-elsewhere is no fault, so `check` passes it and a replan keeps it. A ship that keeps its turn, is pushed
-or has its booking lengthened does so at its booked position.
+A year of six-minute tides and 4,000 ships takes about 3 seconds to plan, and replanning 400 stoppages
+with a very large `--push` takes about 13. If every ship has a random usual position, each takes about
+a minute.
 
-## Pushing
-A ship that loses its booking in a replan takes the first free room, which may be a day later. With
-`--push MINUTES`, the ships behind it may be put back that far, so that it can keep its turn. If a
-vessel has a `max_push`, the smaller limit applies. Both are whole minutes, 0 or more. With no
-`--push`, or 0, nobody is pushed.
+## Replanning
+A ship *has arrived* if it's reported `arrived`. So has one that's booked at or before `--now`, unless
+it couldn't come by its booked time. A replan goes through these stages:
+1. Each ship that has arrived stays where it is. One that came late keeps its booked departure, and any
+   other its booked length of stay, unless its work takes longer.
+2. Each other booking stands if it's still safe. Of two that clash, the earlier stands.
+3. A booking that's too short for its work is lengthened where it is, if the ship can come by then, and
+   that's safe and clear of the bookings that stand.
+4. The ships that lost their bookings are placed again, and may jump the queue. **Such a ship may be
+   booked earlier than before, even at `--now`.**
+5. New ships are placed next, and may jump the queue too.
+6. Ships that were refused before get any free room.
 
-**Pushes can add up over several replans,** since the limits count from each ship's arrival in the plan
-that's passed in. Three replans with `--push 60` can put a ship back by three hours.
+So a safe booking only moves for a push, or for a ship that would otherwise be refused. A ship that had
+a booking never loses its berth to one that had none.
 
-**A push may take room that a ship with no berth would have had,** such as a new one, or a delayed one
-that's taken later. That ship can then wait longer than with no `--push`, or be refused.
+### If it exits with 4
+A replan fails if a ship that has arrived isn't safe, even one that has since left. The danger may be
+real, but these three causes are only in the files:
+- **Old tide data was dropped,** so past stays aren't covered. Keep that data, or take the ships that
+  have left out of the scenario.
+- **A ship is only taken to have arrived,** and clashes with one that has overrun or tied up. If it
+  hasn't come, report it `late`.
+- **A ship never came,** and was taken out of the scenario during its booking. Take it out of the plan
+  too.
 
-One ship is *ahead* of another if it has arrived, or if the old plan has it arriving sooner, or at the
-same minute and listed first. Ships that lost their bookings are taken in the order that they can
-arrive, and each tries to keep its turn:
-1. It takes its booked position for as long as its work, at the first safe minute that's clear of the
-   ships ahead. That's never before its old arrival, its earliest arrival or `now`. This wait has no
-   limit.
-2. From first to last, each ship behind it that now clashes with one ahead is pushed. It keeps its
-   position and its length of stay, and takes the first later minute that's safe and clear of those
-   ahead, which may mean waiting for the tide.
-3. This stands only if each pushed ship is within its limit, and it's worth it: either the ship has no
-   berth in free room, or the pushes add fewer minutes in all than it gains over that berth. If it
-   has a usual position, only free room there counts.
+### Mistakes in stoppages
+Correcting a stoppage doesn't shorten a stay that a replan has already lengthened, so replan from the
+older plan. A stoppage after the work's end also adds the time until it starts. So one of 10 minutes at
+minute 1000, mistyped for 100, makes a four-hour stay last 1,010 minutes.
+
+### Pushing
+A ship that loses its booking takes the first free room, which may be a day later. With `--push MINUTES`,
+the ships behind it may be put back that far, so that it can *keep its turn*. A vessel's `max_push`
+applies if it's smaller. The ships that lost their bookings try in the order that they can arrive:
+1. The ship takes its booked position, at the first safe minute that's clear of the ships ahead of it.
+2. Each ship behind it that now clashes is pushed to the first later minute that's safe and clear, at
+   the same position and for as long. That may mean waiting for the tide.
+3. This stands only if each pushed ship is within its limit, and the pushes add fewer minutes in all
+   than the ship gains over free room. If there's no free room, only the limits matter.
 4. Otherwise nobody is pushed for it, and it's placed as it would be with no `--push`.
 
-Nobody is pushed for a new ship, or one that was refused before. A ship that would still be refused
-may then jump the queue, and the limits don't bind the ships that are moved for that.
-
-## Changes
-`berth changes OLD NEW` prints a line for each ship that differs between two plans, in order of name by
-character code, or else `No changes.`
-
-    B: 10.000 m, 2027-01-06T06:01:00Z to 2027-01-06T10:01:00Z -> 10.000 m, 2027-01-06T06:31:00Z to 2027-01-06T10:31:00Z (+30 min)
-    E: absent -> refused (too_long)
-
-A plan that both books and refuses a ship is bad input, and so is `--delays`.
+**Pushes can add up over several replans,** since the limits count from the plan that's passed in.
+**A push may also take room that a ship with no berth would have had,** which then waits longer or is
+refused. The limits don't bind the ships that are moved aside when another jumps the queue.
 
 ## The library
 berths.stet lists what it offers. It does no input or output. In your own project, run
@@ -160,110 +194,71 @@ fn main() {
 }
 ```
 
-A `Scenario` can't hold a tide with a gap: reading one fails, `Tide.of` returns none, and building one
-without asking panics. `first_gap` says where it is. `with_delays` records an `:arrived` delay in the
-vessel's `arrived`. `make_plan` then fails with an `ArrivalError`, as `replan` does if the time is
-after `now` or the ship has no booking. Each `Change` has the `vessel`, and its `Outcome` `before` and
-`after`: `:booked(booking)`, `:refused(reason)` or `:absent`.
+`with_delays` records an arrival in the vessel's `arrived`, and `make_plan` then fails with an
+`ArrivalError`. Each `Change` has the `vessel`, and its `Outcome` `before` and `after`.
 
-Ships are served in the order that they can arrive. Each gets its earliest safe minute, at its
-`usual_position` or else in the shallowest of the spots tried that will do. One that would be refused
-jumps the queue if all the ships in its way can go elsewhere. That's a good plan, but not always the
-one that fits the most ships.
+## What is proved, and what is only tested
+The proofs are of the library, for any scenario and for calls that return. They know only of the delays
+that a call is given. The files in brackets, in src/berths/, define the rules.
 
-A year of six-minute tides and 4,000 ships takes about 3 seconds. Replanning 400 stoppages there with a
-very large `--push` takes about 13. With a random usual position for every ship, some 400 no longer
-fit, and each of those commands takes about a minute.
-
-## How sure it is
-The proofs are of the library, for any scenario and for calls that return. They know only of the
-delays that a call is given. Each heading names the files in src/berths/ that define its rules.
-
-**Proved of a plan that the checker passes,** and of each that `make_plan` or `replan` returns
-(safety.stet):
+**These are proved of each plan that the library makes or passes** (safety.stet):
 - Two ships that are there at the same time never overlap, clearances included.
-- Each ship has its draft plus the margin under its whole hull, on arrival, on departure and at every
-  moment between. That's in exact fractions of a minute, for the straight lines described above.
-- Each stay is within the tide data, each scheduled weight within the draft table, and each ship
-  within the quay.
-- No two neighbouring predictions are more than 60 minutes apart.
+- Each ship has its draft plus the margin under its whole hull, at every moment of its stay, with
+  the tide, the cargo and the draft following their straight lines.
+- Each stay is within the tide data, each weight within the draft table, and each ship within the quay.
+  No two neighbouring predictions are more than 60 minutes apart.
 - A ship that's reported `arrived` is booked for exactly that time, and no other comes before it can.
-- No ship leaves before its work is done.
-- Each ship is either booked or refused.
+- No ship leaves before its work is done, and each is either booked or refused.
 
-**Proved of refusals** (allowed.stet, refusals.stet). A booking is *allowed* if it keeps those rules
-with its water judged a minute at a time, on the safe side, as NOTES.md describes. So one that clears
-by less than a minute's change may be safe, and not allowed.
-- `make_plan` and `replan` refuse a ship only if no allowed berth is left for it among the plan's
-  bookings, and the reason is true. That counts only the time from its earliest arrival, and in a
-  replan from `now`. Some other plan might still have fitted it in.
-- The checker passes a plan if its bookings are allowed, it names each of the scenario's ships once
-  and no others, and it refuses none that's reported `arrived`. **It takes other refusals on trust,**
-  so a plan that passes may refuse a ship that would fit.
-- The checker is run on every plan that the library makes, and never finds a fault there.
-- The search for one ship's berth finds the earliest allowed time at its usual position, clear of the
-  ships placed so far. Failing that, it finds the earliest at any millimetre of the quay. That the
-  finished plan has the ship there is only tested.
-- A ship that's reported `arrived` is never given a fresh berth. `make_plan` fails if there is one,
-  and for no other reason.
+**These are proved of refusals** (allowed.stet, refusals.stet). A booking is *allowed* if it keeps those
+rules with its water judged a minute at a time, on the safe side.
+- A ship is refused only if no allowed berth is left among the plan's bookings, and the reason is true.
+  That counts only the time from its earliest arrival, and in a replan from `now`.
+- The checker passes a plan if its bookings are allowed, it names just the scenario's ships, once each,
+  and it refuses none that's reported `arrived`. It never finds a fault in the library's own plans.
+- The search for one ship's berth finds the earliest allowed time at its usual position, or failing
+  that, anywhere. That the finished plan has the ship there is only tested.
+- `make_plan` fails if a ship is reported `arrived`, and for no other reason.
 
-**Proved of delays** (exact_delays.stet):
-- A late ship's earliest arrival becomes the latest time that was given for it, unless it was already
-  later.
-- After stoppages, the schedule's weight is at every moment no less than the exact one, and at most a
-  kilogram more for each stoppage. The schedule doesn't end before the work does.
-- A list in which one ship's stoppages overlap or run backwards is never accepted. If a list is refused
-  for its order, the ship that's named has such stoppages.
-- No delay makes a ship seem to have less draft than it will, whatever the shape of its draft table.
-- Each `arrived` is recorded for its ship, wherever it is in the list, and none is made up. Two
-  different times for one ship are never accepted.
-- Delays change nothing but a ship's earliest and reported arrivals, its schedule and, after a
-  stoppage, its drafts.
+**These are proved of delays** (exact_delays.stet):
+- A late ship's earliest arrival becomes the latest time that was given for it, if that's later.
+- Stoppages never cut the work short, and never make a ship seem lighter or shallower than it will be.
+  Each makes it seem at most a kilogram heavier.
+- A list in which a ship's stoppages overlap or run backwards is never accepted, and no other is refused
+  for its order.
+- Each `arrived` is recorded, none is made up, and two different times for one ship are never accepted.
+- Delays change nothing but a ship's earliest and reported arrivals, its schedule and, after a stoppage,
+  its drafts.
 
-**Proved of a replan,** with any limit on pushing (past.stet). A ship *has arrived* if it's reported
-`arrived`. So has one that the old plan books at or before `now`, unless it couldn't come by its booked
-time.
-- A ship that has arrived keeps its booked place, from its reported arrival or else its booked one. It
-  stays until its booked departure if it tied up late, and otherwise for its booked length. Only its
-  work holds it any longer. No other ship is sent into it, and no other is booked in the past.
-- An `arrived` is rejected if it's after `now` or the ship has no booking, and for no other reason.
-- Otherwise a replan fails only if no allowed plan could leave the ships that have arrived where they
-  are, or if a ship that's still alongside was taken out of the scenario.
-- A ship keeps a berth, though it may be moved, if its booking is still allowed and clashes neither
-  with a ship that has arrived, nor with a booking that begins sooner or at the same minute.
-- If all the old bookings are still allowed, and no ship was added or taken out, none of them changes.
-- If they'd all be allowed once each lasted until its work was done, and no ship was added or taken
-  out, that lengthening is the only change to them.
+**These are proved of a replan** (past.stet):
+- Each ship that has arrived stays as stage 1 says. No other is sent into it, or booked in the past.
+- A replan fails for an `arrived` that's after `now` or has no booking. Otherwise it fails only if no
+  allowed plan could leave the ships that have arrived where they are, or one that's still alongside was
+  taken out of the scenario.
+- A ship keeps a berth, though it may be moved, if its booking is still allowed and clashes neither with
+  a ship that has arrived, nor with a booking that begins as early.
+- If no ship was added or taken out, and all the old bookings are still allowed, none changes. If they
+  only need lengthening to be allowed, that's the only change to them.
+- The step that pushes ships only puts them back, within their limits, at the same position and for as
+  long. Its search finds the first allowed minute there. That the finished plan keeps to this is only
+  tested.
 
-**Proved of pushing** (past.stet), for the step of a replan in which ships try to keep their turns.
-That the finished plan keeps to these rules is only tested, and a ship that jumps the queue afterwards
-can move others past any limit.
-- Each ship that held a berth still does, at the same position and for as long. If its time changes,
-  it's later, by no more than `--push` and its own `max_push`, counted from its arrival in the old plan.
-- The search for a time at one position finds the first allowed minute, if there's any.
+**It's proved of changes** (changes.stet) that they name each ship that differs and no other, once each
+and in order of name, with what each plan says of it. Comparing fails just if a plan both books and
+refuses a ship.
 
-**Proved of changes** (changes.stet):
-- They name each ship whose booking or refusal differs and no other, once each and in order of name,
-  with what each plan says of it.
-- Comparing fails if a plan both books and refuses a ship, and for no other reason.
+**The rest is only tested:**
+- Random ports test which of two clashing bookings stands, which are lengthened when not all can be,
+  when a safe one is moved, and that a booked ship never loses its berth to one that had none.
+- Plain models test who is pushed and how far, whether that's worth it, that a stoppage adds no more
+  than it has to, and that the right units go into the straight lines.
+- Examples and random ports test how whole plans use usual positions, that one never gets its own ship
+  refused, and the lines that say when a ship is away from one.
+- Examples test the order in which ships are served, jumping the queue, preferring shallow water, which
+  problems the checker names, and the other reasons for refusing a delay.
+- Examples also test the files, options, messages and exit codes, and scripts run the examples on this
+  page. test/large.py audits plans for thousands of ships, and times them without setting a limit.
+- That calls end, and don't panic, is only tested too.
 
-**Only tested.**
-- On random ports, most of them replanned several times over: which of two clashing bookings stands,
-  which are lengthened when not all can be, that a safe one is moved only by a push or for a ship that
-  would otherwise be refused, and that a ship with a booking never loses it to one that had none.
-- On those ports, against a plain model of pushing: which ships are ahead, where and when the delayed
-  one goes, who is pushed and how far, whether it's worth it, and that a limit of 0 pushes nobody.
-- By examples and on random ports: that whole plans and replans use usual positions, how a push is
-  weighed against one, that one never gets its own ship refused, and that one changes none of the
-  checker's findings.
-- By examples and on random ports: that the command names each new or changed booking away from a
-  usual position, and no other.
-- Against a plain model: that a stoppage adds no more time, weight or draft than it has to, and that
-  weights, times and heights go into the straight lines in the right units.
-- By examples: the order in which ships are served, jumping the queue, preferring shallow water,
-  which problems the checker names, and which delays are refused for other reasons than their order.
-- Reading and writing the files, the options, the wording of reasons and changes, which gap in the
-  tide data is named, and the exit codes.
-  test/large.py also audits the built program's plans for thousands of ships from the files alone.
-- That another project can add the library and run the example above.
-- That calls end, and don't panic. Speed is measured by test/large.py, which sets no limit on it.
+The library's tests are in src/berths/, and the command's in src/main.tests and src/command/. Each file
+is named for its subject.
