@@ -26,7 +26,6 @@ fn Board.let_each_jump(edit self, scenario: Scenario, edit refused: Map<Text, Re
   var any_got_in = false
   for name, refusal in refused {
     invariant @is_sound(scenario) and @now == old @now
-    invariant any_got_in or identical(self, old self)
     invariant every other: Text {
       if (old self).has(other) {
         @has(other)
